@@ -1,0 +1,151 @@
+// Reads a formula's arithmetic into steps for a stack machine, which mixtures.py runs. So no text
+// that an analyst wrote is ever run as Python.
+import scan { Scanner }
+import ./fraction { Fraction }
+
+pub type Operator = add | subtract | multiply | divide | power | least | greatest
+
+// A symbol comes before any that it starts with, since the first match is taken.
+pub table Comparison | symbol: Str {
+  at_most            | "<="
+  differs            | "<>"
+  below              | "<"
+  at_least           | ">="
+  above              | ">"
+  equals             | "="
+}
+
+pub type Step =
+  | number(Fraction)
+  | load(Text)
+  | apply(Operator)     // Replaces the top two values by one.
+  | choose(Comparison)  // Replaces the top four, a b c d, by c if a and b compare so, or else by d.
+
+pub data Formula { name: Text, steps: List<Step> }
+
+const name_characters = ascii_set_where(c => c is 'a'..='z' | 'A'..='Z' | '0'..='9' | '_')
+const number_characters = ascii_set("0123456789.%")
+
+// Reads the name of an assumption, a formula or a function.
+pub fn read_name(edit input: Scanner) -> Text {
+  first = input.skip_to_token() else fail input.error("expected a name")
+  if not first.is_letter() { fail input.error("expected a name") }
+  input.eat_while(name_characters)
+}
+
+// Reads as much of the input as makes an expression. It may use only the names in `known`.
+pub fn read_expression(edit input: Scanner, known: Set<Text>) -> List<Step> {
+  read_sum(edit input, known) catch TooDeep(_) { fail input.error("this is nested too deeply") }
+}
+
+fn read_sum(edit input: Scanner, known: Set<Text>) -> List<Step> {
+  var steps = read_product(edit input, known)
+  while eat_operator(edit input, [("+", :add), ("-", :subtract)]) is some(operator) {
+    steps.append(read_product(edit input, known))
+    steps.push(:apply(operator))
+  }
+
+  steps
+}
+
+fn read_product(edit input: Scanner, known: Set<Text>) -> List<Step> {
+  var steps = read_factor(edit input, known)
+  while eat_operator(edit input, [("*", :multiply), ("/", :divide)]) is some(operator) {
+    steps.append(read_factor(edit input, known))
+    steps.push(:apply(operator))
+  }
+
+  steps
+}
+
+fn eat_operator(edit input: Scanner, choices: [(Str, Operator)]) -> Operator? {
+  for (symbol, operator) in choices {
+    if input.eat_token(symbol) { return operator }
+  }
+
+  none
+}
+
+// As in algebra, -2^2 is -(2^2), and 2^3^2 is 2^(3^2).
+fn read_factor(edit input: Scanner, known: Set<Text>) -> List<Step> {
+  max_depth 500  // Every kind of nesting passes through here.
+
+  is_negated = input.eat_token("-")
+  var steps = if is_negated { read_factor(edit input, known) } else { read_atom(edit input, known) }
+  if is_negated {
+    steps.extend([:number(Fraction.whole(-1)), :apply(:multiply)])
+  } else if input.eat_token("^") {
+    steps.append(read_factor(edit input, known))
+    steps.push(:apply(:power))
+  }
+
+  steps
+}
+
+fn read_atom(edit input: Scanner, known: Set<Text>) -> List<Step> {
+  if input.eat_token("(") {
+    steps = read_sum(edit input, known)
+    input.expect_token(")")
+    return steps
+  }
+
+  start = input.offset()
+  digits = input.eat_while(number_characters)
+  if not digits.is_empty() {
+    return [
+      :number(fraction.parse(digits) else fail input.error_at(start, "{digits} isn't a number")),
+    ]
+  }
+
+  name = read_name(edit input) catch _ { fail input.error("expected a number, a name or (") }
+  if not input.eat_token("(") {
+    if not known.has(name) {
+      fail input.error_at(start, "{name} isn't an assumption, or a formula above this one")
+    }
+
+    return [:load(name)]
+  }
+
+  steps = match name {
+    "min" => read_extreme(edit input, known, :least)
+    "max" => read_extreme(edit input, known, :greatest)
+    "if" => read_choice(edit input, known)
+    else => fail input.error_at(start, "{name} isn't a function: there are min, max and if")
+  }
+
+  input.expect_token(")")
+  steps
+}
+
+// Reads the two or more arguments of min or max.
+fn read_extreme(edit input: Scanner, known: Set<Text>, operator: Operator) -> List<Step> {
+  var steps = read_sum(edit input, known)
+  input.expect_token(",")
+  loop {
+    steps.append(read_sum(edit input, known))
+    steps.push(:apply(operator))
+    if not input.eat_token(",") { return steps }
+  }
+}
+
+// Reads the arguments of if(a < b, c, d).
+fn read_choice(edit input: Scanner, known: Set<Text>) -> List<Step> {
+  var steps = read_sum(edit input, known)
+  comparison = read_comparison(edit input)
+  steps.append(read_sum(edit input, known))
+  for _ in 0..2 {
+    input.expect_token(",")
+    steps.append(read_sum(edit input, known))
+  }
+
+  steps.push(:choose(comparison))
+  steps
+}
+
+fn read_comparison(edit input: Scanner) -> Comparison {
+  for comparison in Comparison.all {
+    if input.eat_token(comparison.symbol) { return comparison }
+  }
+
+  fail input.error("expected one of < <= = <> >= >")
+}

@@ -1,0 +1,40 @@
+// Returns the steps as words, or else the mistake and its column.
+fn postfix(text: Str) -> Text {
+  var input = scan.new(text)
+  steps = read_expression(edit input, Set.of(["a", "b", "c_2"])) catch e {
+    return "{e.column}: {e.message}"
+  }
+
+  words = steps.map(step => match step {
+    :number(number) => "{number}"
+    :load(name) => "{name}"
+    :apply(operator) => "{operator.name}"
+    :choose(comparison) => "if_{comparison.name}"
+  })
+
+  words.join(" ")
+}
+
+test postfix {
+  "a + b * c_2"          => "a b c_2 multiply add"
+  "(a + b) * 2.5%"       => "a b add 1/40 multiply"
+  "a - b - 1"            => "a b subtract 1 subtract"
+  "a / b / 2"            => "a b divide 2 divide"
+  "-a ^ 2"               => "a 2 power -1 multiply"
+  "a ^ b ^ -2"           => "a b 2 -1 multiply power power"
+  "min(a, max(b, 0), 1)" => "a b 0 greatest least 1 least"
+  "if(a + 1 <= b, 2, 3)" => "a 1 add b 2 3 if_at_most"
+  "if(a <> b, 2, 3)"     => "a b 2 3 if_differs"
+  "a +"                  => "4: expected a number, a name or ("
+  "a ** 2"               => "4: expected a number, a name or ("
+  "a * 1.2.3"            => "5: 1.2.3 isn't a number"
+  "a + d"                => "5: d isn't an assumption, or a formula above this one"
+  "exec(a)"              => "1: exec isn't a function: there are min, max and if"
+  "if(a, 1, 2)"          => "5: expected one of < <= = <> >= >"
+  "min(a)"               => "6: expected `,`"
+  "(a"                   => "3: expected `)`"
+}
+
+test "endless nesting is refused" {
+  expect postfix(each("(", "-", "a^", "min(").repeat(100_000)).ends_with("nested too deeply")
+}

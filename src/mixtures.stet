@@ -1,0 +1,25 @@
+// Asks Python's fractions module to evaluate the mixtures of old and new assumptions, and to
+// average each cause's effect over the orders. mixtures.py answers the port.
+import big { Integer }
+import ./cause { Cause }
+import ./formula { Formula }
+import ./fraction { Positive }
+
+// Every Integer in here is a count of 1/denominator, so that Stet can check them by adding.
+pub data Averages {
+  denominator: Positive,
+  old_forecast: Integer,
+  new_forecast: Integer,
+  by_cause: Map<Text, Integer>,
+}
+
+pub port Mixtures {
+  // Each cause in `revised` is either all old or all new in a mixture. Those in `unchanged` have
+  // the same values either way, so they aren't mixed. The formulas are in the order to run them.
+  average(
+    formulas: [Formula],
+    year: Int,
+    revised: [Cause],
+    unchanged: [Cause],
+  ) readonly within forever -> Averages
+}

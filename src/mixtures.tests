@@ -1,0 +1,93 @@
+import ./fraction { Fraction }
+import ./samples { forecast, single }
+
+fn averages(text: Str, revised: [Cause], unchanged: [Cause] = []) -> Averages {
+  :ok(found) = Mixtures.average(forecast(text), 2030, revised, unchanged) else panic("no answer")
+  found
+}
+
+fn Averages.exact(self, units: Integer) -> Text {
+  number = Fraction { numerator: units, denominator: @denominator }
+  "{number}"
+}
+
+fn Averages.of(self, cause: Str) -> Text {
+  @exact(@by_cause.get(cause) else panic("a cause was left out"))
+}
+
+fn evaluated(text: Str) -> Text {
+  found = averages(text, [], unchanged: [single("a", "3", "3")])
+  found.exact(found.old_forecast)
+}
+
+test evaluated {
+  "0.1 + 0.2"           => "3/10"
+  "1 - a / 4 * 2"       => "-1/2"
+  "-a ^ 2"              => "-9"
+  "a ^ -2"              => "1/9"
+  "1.1 ^ (year - 2028)" => "121/100"
+  "10 ^ 30 + 1"         => "1000000000000000000000000000001"
+  "min(a, 5, 4)"        => "3"
+  "max(a, 5, 4)"        => "5"
+}
+
+// Compares 2, 3 and 4 with 3, and gives a digit for each: 1 if it compares so, or else 2.
+fn compared(symbol: Str) -> Text {
+  evaluated("if(2 {symbol} a, 100, 200) + if(3 {symbol} a, 10, 20) + if(4 {symbol} a, 1, 2)")
+}
+
+test compared {
+  "<"  => "122"
+  "<=" => "112"
+  "="  => "212"
+  "<>" => "121"
+  ">=" => "211"
+  ">"  => "221"
+}
+
+test "two causes share their interaction equally" {
+  found = averages("a * b", [single("a", "10", "12"), single("b", "100", "150")])
+  expect found.exact(found.old_forecast) == "1000" and found.exact(found.new_forecast) == "1800"
+  expect found.of("a") == "250" and found.of("b") == "550"
+}
+
+type Small = Int where -9 <= it <= 9
+
+fn plain_forecast(values: [Int; 4]) -> Int {
+  [a, b, c, d] = values
+  a * b * c * d + max(a - b, c) * d + if a < c { b * b } else { 7 }
+}
+
+fn orders_of(items: [Int]) -> List<List<Int>> {
+  if items.is_empty() { return [[]] }
+  items.flat_map(
+    first => orders_of(items.filter(item => item != first)).map(rest => [first] + rest)
+  )
+}
+
+test "it agrees with applying four causes in each of their 24 orders" (
+  old_values: [Small; 4],
+  new_values: [Small; 4],
+) {
+  var totals = [0; 4]
+  for order in orders_of([0, 1, 2, 3]) {
+    var values = [0; 4]
+    for index in 0..4 { values[index] = old_values[index] }
+    for index in order {
+      before = plain_forecast(values)
+      values[index] = new_values[index]
+      totals[index] += plain_forecast(values) - before
+    }
+  }
+
+  names = ["a", "b", "c", "d"]
+  found = averages(
+    "a * b * c * d + max(a - b, c) * d + if(a < c, b ^ 2, 7)",
+    List.filled_by(4, i => single(names[i], "{old_values[i]}", "{new_values[i]}")),
+  )
+
+  for index, name in names {
+    expected = fraction.parse("{totals[index]}/24") else panic("that's a number")
+    expect found.of(name) == "{expected}"
+  }
+}

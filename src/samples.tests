@@ -1,0 +1,23 @@
+// Short ways for tests to write a cause and a formula.
+import scan
+import ./cause { Assumption, Cause, Value }
+import ./formula { Formula }
+import ./fraction
+
+fn value(written: Str) -> Value {
+  Value { number: fraction.parse(written) else panic("a test's number is misspelled"), written }
+}
+
+// A cause with one assumption, which has the same name.
+pub fn single(name: Str, old_value: Str, new_value: Str) -> Cause {
+  assumption = Assumption { name, old_value: value(old_value), new_value: value(new_value) }
+  Cause { name, assumptions: [assumption] }
+}
+
+// The only formula of a model whose assumptions are among a, b, c and d.
+pub fn forecast(text: Str) -> List<Formula> {
+  var input = scan.new(text)
+  steps = formula.read_expression(edit input, Set.of(["a", "b", "c", "d", "year"]))
+  input.expect_end()
+  [Formula { name: "forecast", steps }]
+}

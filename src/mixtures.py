@@ -2,18 +2,35 @@
 
 A mixture is an int, in which bit i is set if the i-th revised cause has its new values.
 """
+import itertools
 import math
 import operator
 from fractions import Fraction
 
-from stet import Averages, Comparison, Operator, Step
+from stet import Averages, Comparison, Flaw, Operator, Outcome, Step, Undefined
+
+
+class UndefinedMixture(Exception):
+    """Holds the Undefined that describes it."""
+
+
+def divide(dividend, divisor):
+    return dividend / divisor if divisor else Flaw.division_by_zero
+
+
+def power(base, exponent):
+    # Fraction would answer with a float, which isn't exact.
+    if exponent.denominator != 1:
+        return Flaw.fractional_power
+    return Flaw.division_by_zero if base == 0 and exponent < 0 else base**exponent
+
 
 OPERATORS = {
     Operator.add: operator.add,
     Operator.subtract: operator.sub,
     Operator.multiply: operator.mul,
-    Operator.divide: operator.truediv,
-    Operator.power: operator.pow,
+    Operator.divide: divide,
+    Operator.power: power,
     Operator.least: min,
     Operator.greatest: max,
 }
@@ -40,37 +57,64 @@ def new_values(cause):
     return {each.name: exact(each.new_value.number) for each in cause.assumptions}
 
 
+def apply(operation, left, right):
+    if isinstance(left, Flaw):
+        return left
+    return right if isinstance(right, Flaw) else operation(left, right)
+
+
+def choose(comparison, left, right, if_so, if_not):
+    holds = apply(comparison, left, right)
+    if isinstance(holds, Flaw):
+        return holds
+    return if_so if holds else if_not
+
+
 def evaluate(formula, values):
+    """Returns a Fraction or a Flaw. A Flaw is a value so that `if` can drop one it doesn't choose."""
     stack = []
     for step in formula.steps:
         match step:
             case Step.load(name):
                 stack.append(values[name])
             case Step.apply(operation):
-                stack[-2:] = [OPERATORS[operation](*stack[-2:])]
+                stack[-2:] = [apply(OPERATORS[operation], *stack[-2:])]
             case Step.number(number):
                 stack.append(exact(number))
             case Step.choose(comparison):
-                left, right, if_so, if_not = stack[-4:]
-                stack[-4:] = [if_so if COMPARISONS[comparison](left, right) else if_not]
+                stack[-4:] = [choose(COMPARISONS[comparison], *stack[-4:])]
     [result] = stack
     return result
 
 
+def simplest_first(cause_count):
+    """Yields every mixture, those with the fewest new causes first."""
+    bits = [1 << index for index in range(cause_count)]
+    for size in range(cause_count + 1):
+        yield from map(sum, itertools.combinations(bits, size))
+
+
+def new_causes(mixture, revised):
+    return [cause.name for index, cause in enumerate(revised) if mixture >> index & 1]
+
+
 def forecast_each_mixture(formulas, year, revised, unchanged):
-    """Returns the forecasts in a list that's indexed by mixture."""
+    """Returns the forecasts by mixture, simplest first, or raises UndefinedMixture."""
     values = {"year": Fraction(year)}
     for cause in unchanged:
         values.update(old_values(cause))
 
     versions = [(old_values(cause), new_values(cause)) for cause in revised]
-    forecasts = []
-    for mixture in range(1 << len(revised)):
+    forecasts = {}
+    for mixture in simplest_first(len(revised)):
         for index, (old, new) in enumerate(versions):
             values.update(new if mixture >> index & 1 else old)
         for formula in formulas:
-            values[formula.name] = evaluate(formula, values)
-        forecasts.append(values["forecast"])
+            result = evaluate(formula, values)
+            if isinstance(result, Flaw):
+                raise UndefinedMixture(Undefined(new_causes(mixture, revised), formula.name, result))
+            values[formula.name] = result
+        forecasts[mixture] = values["forecast"]
     return forecasts
 
 
@@ -82,7 +126,7 @@ def average_effect(forecasts, index, cause_count):
     """
     bit = 1 << index
     totals = [Fraction(0)] * cause_count
-    for mixture, forecast in enumerate(forecasts):
+    for mixture, forecast in forecasts.items():
         if not mixture & bit:
             totals[mixture.bit_count()] += forecasts[mixture | bit] - forecast
     by_place = [total / math.comb(cause_count - 1, place) for place, total in enumerate(totals)]
@@ -90,8 +134,12 @@ def average_effect(forecasts, index, cause_count):
 
 
 def average(formulas, year, revised, unchanged):
-    forecasts = forecast_each_mixture(formulas, year, revised, unchanged)
-    old, new = forecasts[0], forecasts[-1]
+    try:
+        forecasts = forecast_each_mixture(formulas, year, revised, unchanged)
+    except UndefinedMixture as error:
+        return Outcome.undefined(*error.args)
+
+    old, new = forecasts[0], forecasts[(1 << len(revised)) - 1]
     effects = {
         cause.name: average_effect(forecasts, index, len(revised))
         for index, cause in enumerate(revised)
@@ -103,4 +151,4 @@ def average(formulas, year, revised, unchanged):
         return figure.numerator * (denominator // figure.denominator)
 
     by_cause = {name: units(effect) for name, effect in effects.items()}
-    return Averages(denominator, units(old), units(new), by_cause)
+    return Outcome.averaged(Averages(denominator, units(old), units(new), by_cause))

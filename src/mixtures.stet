@@ -13,6 +13,17 @@ pub data Averages {
   by_cause: Map<Text, Integer>,
 }
 
+pub table Flaw     | description: Str {
+  division_by_zero | "divides by zero"
+  fractional_power | "raises a number to a power that isn't whole"
+}
+
+// The simplest mixture that makes a formula undefined: the one with the fewest causes at their new
+// values, and then the one whose causes come first.
+pub data Undefined { new_causes: List<Text>, formula: Text, flaw: Flaw }
+
+pub type Outcome = averaged(Averages) | undefined(Undefined)
+
 pub port Mixtures {
   // Each cause in `revised` is either all old or all new in a mixture. Those in `unchanged` have
   // the same values either way, so they aren't mixed. The formulas are in the order to run them.
@@ -21,5 +32,5 @@ pub port Mixtures {
     year: Int,
     revised: [Cause],
     unchanged: [Cause],
-  ) readonly within forever -> Averages
+  ) readonly within forever -> Outcome
 }

@@ -2,7 +2,8 @@ import ./fraction { Fraction }
 import ./samples { forecast, single }
 
 fn averages(text: Str, revised: [Cause], unchanged: [Cause] = []) -> Averages {
-  :ok(found) = Mixtures.average(forecast(text), 2030, revised, unchanged) else panic("no answer")
+  :ok(:averaged(found)) =
+    Mixtures.average(forecast(text), 2030, revised, unchanged) else panic("there are no averages")
   found
 }
 
@@ -90,4 +91,36 @@ test "it agrees with applying four causes in each of their 24 orders" (
     expected = fraction.parse("{totals[index]}/24") else panic("that's a number")
     expect found.of(name) == "{expected}"
   }
+}
+
+// Each of a, b and c goes from 0 to 1.
+fn undefined_mixture(text: Str) -> Text {
+  causes = ["a", "b", "c"].map(name => single(name, "0", "1"))
+  match Mixtures.average(forecast(text), 2030, causes, []) {
+    :ok(:undefined(found)) => "{found.flaw.name} with new [{found.new_causes.join(" ")}]"
+    :ok(:averaged(_)) => "none"
+    else => panic("no answer")
+  }
+}
+
+test undefined_mixture {
+  "1 / a"                   => "division_by_zero with new []"
+  "1 / (a + b + c - 3)"     => "division_by_zero with new [a b c]"
+  "1 / (1 + a - b)"         => "division_by_zero with new [b]"
+  "1 / (a + b + c - 2)"     => "division_by_zero with new [a b]"
+  "1 / (a + b + 2 * c - 2)" => "division_by_zero with new [c]"
+  "(1 - c) ^ -1"            => "division_by_zero with new [c]"
+  "4 ^ (b / 2)"             => "fractional_power with new [b]"
+  "0 * (1 / a)"             => "division_by_zero with new []"
+  "min(1 / a, 5)"           => "division_by_zero with new []"
+  "if(1 / a > 0, 1, 1)"     => "division_by_zero with new []"
+  "if(a = 0, 1 / a, 1)"     => "division_by_zero with new []"
+  "if(a = 0, 1, 1 / a)"     => "none"
+  "a ^ b"                   => "none"
+}
+
+test "the first undefined formula is named, even if the forecast doesn't use it" {
+  formulas = [Formula { ..forecast("1 / (1 - a)")[0], name: "unused" }] + forecast("a")
+  found = Undefined { new_causes: ["a"], formula: "unused", flaw: :division_by_zero }
+  expect Mixtures.average(formulas, 2030, [single("a", "0", "1")], []) == :ok(:undefined(found))
 }

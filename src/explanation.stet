@@ -1,0 +1,106 @@
+// One year's explanation. Python proposes the figures, and they're checked here before they're
+// used.
+import big { Integer }
+import ./cause { Cause }
+import ./formula { Formula }
+import ./fraction { Positive, are_equal }
+import ./mixtures { Averages, Mixtures, Undefined }
+
+pub data Contribution { cause: Cause, amount: Integer }
+
+// Every Integer in here is a count of 1/denominator.
+pub type Explanation {
+  pub readonly denominator: Positive,
+  pub readonly old_forecast: Integer,
+  pub readonly new_forecast: Integer,
+  pub readonly contributions: List<Contribution>,
+}
+  // The contributions add exactly to the change in the forecast.
+  claim @contributions.sum(each => each.amount.value())
+    == @new_forecast.value() - @old_forecast.value()
+  // A cause whose assumptions didn't change contributes zero.
+  claim every each in @contributions {
+    if is_unchanged(each.cause) { each.amount.value() == 0 }
+  }
+
+pub spec fn is_unchanged(cause: Cause) -> Bool {
+  every each in cause.assumptions { are_equal(each.old_value.number, each.new_value.number) }
+}
+
+pub type Finding = explained(Explanation) | withheld(Undefined)
+
+// Python left out a cause, or its figures don't add up. Only a bug can cause this.
+pub data WrongAnswer {}
+
+fn Explanation.checked(causes: [Cause], averages: Averages) -> Explanation {
+  claim if succeeds { result.contributions.map(each => each.cause) == causes }
+
+  var contributions = List<Contribution>(), total = Integer.from_int(0)
+  for at, cause in causes {
+    invariant total.value() == contributions.sum(each => each.amount.value())
+    invariant contributions.map(each => each.cause) == causes[..at]
+    invariant every each in contributions {
+      if is_unchanged(each.cause) { each.amount.value() == 0 }
+    }
+
+    amount = if cause.is_revised() {
+      averages.by_cause.get(cause.name) else fail WrongAnswer {}
+    } else {
+      Integer.from_int(0)
+    }
+
+    total = total.add(amount)
+    contributions.push(Contribution { cause, amount })
+  }
+
+  if total.compare(averages.new_forecast.sub(averages.old_forecast)) != 0 { fail WrongAnswer {} }
+
+  Explanation {
+    denominator: averages.denominator,
+    old_forecast: averages.old_forecast,
+    new_forecast: averages.new_forecast,
+    contributions,
+  }
+}
+
+// The averages don't depend on the order, but the rows and the choice among equally simple mixtures
+// would. So the order that the causes were given in is forgotten first.
+fn in_name_order(causes: [Cause]) -> List<Cause> { causes.sorted_by(cause => cause.name[..]) }
+
+pub proof fn order_is_forgotten(causes: [Cause], reordered: [Cause]) {
+  require is_permutation(causes, reordered), causes.all_distinct(cause => cause.name)
+
+  claim in_name_order(causes) == in_name_order(reordered)
+}
+
+pub fn explain(formulas: [Formula], year: Int, causes: [Cause]) -> Finding {
+  // A year is withheld just when Python finds an undefined mixture.
+  claim if succeeds {
+    (result is :withheld(_)) == (Mixtures.average returned :ok(:undefined(_)))
+  }
+
+  // Each cause has one contribution.
+  claim if succeeds and result is :explained(found) {
+    found.contributions.map(each => each.cause) == in_name_order(causes)
+  }
+
+  // Python never sees the order that the causes were given in.
+  claim before Mixtures.average(_, _, revised, unchanged) {
+    revised == in_name_order(causes).filter(cause => cause.is_revised())
+      and unchanged == in_name_order(causes).filter(cause => not cause.is_revised())
+  }
+
+  ordered = in_name_order(causes)
+  answer = Mixtures.average(
+    formulas,
+    year,
+    ordered.filter(cause => cause.is_revised()),
+    ordered.filter(cause => not cause.is_revised()),
+  )
+
+  match answer {
+    :ok(:averaged(averages)) => :explained(Explanation.checked(ordered, averages))
+    :ok(:undefined(mixture)) => :withheld(mixture)
+    :timed_out | :canceled | :malformed => fail NoAnswer {}
+  }
+}

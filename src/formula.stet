@@ -23,7 +23,7 @@ pub type Step =
 
 pub data Formula { name: Text, steps: List<Step> }
 
-const name_characters = ascii_set_where(c => c is 'a'..='z' | 'A'..='Z' | '0'..='9' | '_')
+pub const name_characters = ascii_set_where(c => c is 'a'..='z' | 'A'..='Z' | '0'..='9' | '_')
 const number_characters = ascii_set("0123456789.%")
 
 // Reads the name of an assumption, a formula or a function.
@@ -100,7 +100,7 @@ fn read_atom(edit input: Scanner, known: Set<Text>) -> List<Step> {
   name = read_name(edit input) catch _ { fail input.error("expected a number, a name or (") }
   if not input.eat_token("(") {
     if not known.has(name) {
-      fail input.error_at(start, "{name} isn't an assumption, or a formula above this one")
+      fail input.error_at(start, "{name} isn't an assumption or a formula above this one")
     }
 
     return [:load(name)]

@@ -28,7 +28,7 @@ test postfix {
   "a +"                  => "4: expected a number, a name or ("
   "a ** 2"               => "4: expected a number, a name or ("
   "a * 1.2.3"            => "5: 1.2.3 isn't a number"
-  "a + d"                => "5: d isn't an assumption, or a formula above this one"
+  "a + d"                => "5: d isn't an assumption or a formula above this one"
   "exec(a)"              => "1: exec isn't a function: there are min, max and if"
   "if(a, 1, 2)"          => "5: expected one of < <= = <> >= >"
   "min(a)"               => "6: expected `,`"

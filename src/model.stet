@@ -1,0 +1,90 @@
+// The model file: which assumptions make up each cause, and the formulas that use them.
+//
+//     cause Prices: rent, fee
+//     cause Caseload: households
+//     forecast = households * (rent + fee)
+import scan { Scanner }
+import unicode
+import ./formula { Formula, name_characters }
+
+pub data Group { cause: Text, assumptions: List<Text> }
+
+// Each formula uses only `year`, the assumptions and the formulas before it. One is `forecast`.
+pub type Model { pub readonly groups: List<Group>, pub readonly formulas: List<Formula> }
+
+pub fn parse(text: Str) -> Model {
+  var input = scan.new(text.trim_prefix("\u{feff}"), scan.Comments { line: "#" })
+  var model = Model { groups: [], formulas: [] }, known: Set<Text> = Set.of(["year"])
+  while input.skip_to_token() is not none {
+    if input.eat_keyword("cause", name_characters) {
+      cause = read_cause_name(edit input, model.groups)
+      model.groups.push(Group { cause, assumptions: read_assumptions(edit input, edit known) })
+      expect_line_break(edit input, "a comma")
+    } else {
+      name = read_new_name(edit input, known)
+      input.expect_token("=")
+      model.formulas.push(Formula { name, steps: formula.read_expression(edit input, known) })
+      known.add(name)
+      expect_line_break(edit input, "an operator")
+    }
+  }
+
+  if not model.formulas.any(each => each.name == "forecast") {
+    fail input.error("there's no formula named forecast")
+  }
+
+  model
+}
+
+pub fn Model.assumptions(self) -> List<Text> { @groups.flat_map(group => group.assumptions) }
+
+const ends_cause_name = ascii_set(":#\r\n")
+
+fn read_cause_name(edit input: Scanner, earlier: [Group]) -> Text {
+  start = input.offset()
+  name = unicode.trim(input.eat_until_one_of(ends_cause_name))
+  if name.is_empty() or not input.eat(":") {
+    fail input.error("expected a cause's name and a colon, as in `cause Prices: rent, fee`")
+  }
+
+  if name.chars.any(each => each == '\t' or each.is_unsafe_to_print()) {
+    fail input.error_at(start, "a cause's name can't have a control character")
+  }
+
+  if earlier.any(group => unicode.name_key(group.cause) == unicode.name_key(name)) {
+    fail input.error_at(start, "there's already a cause named {name}")
+  }
+
+  name
+}
+
+fn read_assumptions(edit input: Scanner, edit known: Set<Text>) -> List<Text> {
+  var names = List<Text>()
+  loop {
+    name = read_new_name(edit input, known)
+    known.add(name)
+    names.push(name)
+    if not input.eat_token(",") { return names }
+  }
+}
+
+fn read_new_name(edit input: Scanner, known: Set<Text>) -> Text {
+  _ = input.skip_to_token()
+  start = input.offset()
+  name = formula.read_name(edit input)
+  if name == "cause" or known.has(name) {
+    fail input.error_at(start, "the name {name} is already taken")
+  }
+
+  name
+}
+
+// Whatever follows a cause or a formula has to start a line, so that `1,000` and `2 x` are refused
+// where they stand.
+fn expect_line_break(edit input: Scanner, or_else: Str) {
+  if input.skip_to_token() is none { return }
+  (_, line_so_far) = input.text_since(0).cut_last('\n')
+  if not (line_so_far is some(indent) and indent.is_blank()) {
+    fail input.error("expected {or_else} or the end of the line")
+  }
+}

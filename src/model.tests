@@ -1,0 +1,48 @@
+test "a model has comments, and lines that go on" {
+  text = """
+    # Housing
+    cause Prices & wages: rent,
+      fee  # for each household
+    cause Caseload: households
+
+    causeway = rent
+      + fee
+    forecast = households * causeway
+    """
+
+  model = parse(each(text, "\u{feff}" + text.replace("\n", "\r\n")))
+  expect model.groups == [
+    Group { cause: "Prices & wages", assumptions: ["rent", "fee"] },
+    Group { cause: "Caseload", assumptions: ["households"] },
+  ]
+  expect model.formulas == [
+    Formula { name: "causeway", steps: [:load("rent"), :load("fee"), :apply(:add)] },
+    Formula {
+      name: "forecast",
+      steps: [:load("households"), :load("causeway"), :apply(:multiply)],
+    },
+  ]
+}
+
+fn mistake(text: Str) -> Text {
+  _ = parse(text) catch e { return "{e.line}:{e.column}: {e.message}" }
+  "none"
+}
+
+test mistake {
+  ""                       => "1:1: there's no formula named forecast"
+  "cause A: forecast"      => "1:18: there's no formula named forecast"
+  "cause A: a\ncause B: a" => "2:10: the name a is already taken"
+  "cause A: a\na = 1"      => "2:1: the name a is already taken"
+  "x = 1\nx = 2"           => "2:1: the name x is already taken"
+  "cause A: year"          => "1:10: the name year is already taken"
+  "cause A:\ncause B: b"   => "2:1: the name cause is already taken"
+  "cause A: a\ncause a: b" => "2:6: there's already a cause named a"
+  "cause A\u{1b}: a"       => "1:6: a cause's name can't have a control character"
+  "cause A a\n"            => "1:10: expected a cause's name and a colon, as in `cause Prices: rent, fee`"
+  "cause A: a b"           => "1:12: expected a comma or the end of the line"
+  "forecast = 1,000"       => "1:13: expected an operator or the end of the line"
+  "x = 1\nforecast = 2 x"  => "2:14: expected an operator or the end of the line"
+  "forecast = forecast"    => "1:12: forecast isn't an assumption or a formula above this one"
+  "forecast = x\nx = 1"    => "1:12: x isn't an assumption or a formula above this one"
+}

@@ -1,0 +1,107 @@
+// A set of assumptions, as a spreadsheet exports it: a row for each, and a column for each year.
+//
+//     assumption,2027,2028
+//     rent,1200,1240
+import csv
+import ./cause { Assumption, Cause, Value }
+import ./fraction
+import ./model { Model }
+
+// Every year has a value for each of the model's assumptions.
+pub type AssumptionSet { by_year: Map<Int, Map<Text, Value>> }
+
+pub data Mistake { line: Int?, message: Text }
+
+pub fn parse(text: Str, model: Model) -> AssumptionSet {
+  read_rows(text, Set.of(model.assumptions())) catch csv.ParseError(e) {
+    fail Mistake { line: e.line, message: "{e.kind.message()}" }
+  }
+}
+
+fn read_rows(text: Str, names: Set<Text>) -> AssumptionSet {
+  var reader = csv.reader(text, ',')
+  if not reader.next() { fail Mistake { line: none, message: "the file is empty" } }
+  years = read_years(reader.row, reader.line)
+
+  var by_year = Map.of(years, year => (year, Map<Text, Value>())), missing = names
+  while reader.next() {
+    line = reader.line
+    cells = reader.row.map(cell => cell.trim())
+    if cells.all(cell => cell.is_empty()) { continue }
+
+    name = cells[0]
+    if not names.has(name) {
+      fail Mistake { line, message: "\"{name}\" isn't in any cause" }
+    }
+
+    if not missing.has(name) { fail Mistake { line, message: "{name} already has a row" } }
+    missing.swap_remove(name)
+    if cells.size != years.size + 1 {
+      fail Mistake {
+        line,
+        message: "expected {years.size.with_noun("value", "values")} for {name}",
+      }
+    }
+
+    for index, year in years {
+      written = cells[index + 1]
+      number = fraction.parse(written) else fail Mistake {
+        line,
+        message: "{name} in {year} is \"{written}\", not a number such as 1250, -0.5, 2.5% or 1/3",
+      }
+
+      edit values = by_year.get(year) else panic("each year was added")
+      values[name] = Value { number, written }
+    }
+  }
+
+  if not missing.is_empty() {
+    fail Mistake { line: none, message: "there's no row for {missing.keys().sorted().join(", ")}" }
+  }
+
+  AssumptionSet { by_year }
+}
+
+// The header's first cell is only a label.
+fn read_years(header: [Text], line: Int) -> List<Int> {
+  if header.size < 2 {
+    fail Mistake { line, message: "expected a header such as assumption,2027,2028" }
+  }
+
+  var years = List<Int>()
+  for cell in header[1..] {
+    year = parse_year(cell.trim()) else fail Mistake { line, message: "\"{cell}\" isn't a year" }
+    if years.has(year) { fail Mistake { line, message: "{year} has two columns" } }
+    years.push(year)
+  }
+
+  years
+}
+
+fn parse_year(text: Str) -> Int? { Int.of(try text.to_u64()) }
+
+pub fn AssumptionSet.years(self) -> List<Int> { @by_year.keys() }
+pub fn AssumptionSet.covers(self, year: Int) -> Bool { @by_year.has(year) }
+
+fn AssumptionSet.value(self, name: Str, year: Int) -> Value {
+  @by_year.get(year)?.get(name) else panic("the set covers this year, and is for this model")
+}
+
+// Gives the model's causes their values for a year that both sets cover.
+pub fn causes_in(
+  year: Int,
+  model: Model,
+  old_set: AssumptionSet,
+  new_set: AssumptionSet,
+) -> List<Cause> {
+  require old_set.covers(year), new_set.covers(year)
+
+  model.groups.map(group => Cause {
+    name: group.cause,
+    assumptions: group.assumptions.map(name => Assumption {
+      name,
+      old_value: old_set.value(name, year),
+      new_value: new_set.value(name, year),
+    }),
+  })
+}

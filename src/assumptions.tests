@@ -1,0 +1,31 @@
+import ./samples { single }
+
+fn two_causes() -> Model { model.parse("cause a: a\ncause b: b\nforecast = a * b") }
+
+test "values are paired by name and year, wherever they stand" {
+  old_set = parse("assumption,2027,2028\na,1,2\nb,3,4\n", two_causes())
+  new_set = parse("\u{feff}, 2029 ,2028\r\n\"b\",5, 6% \r\n,,\r\n\r\n a ,7,1/8", two_causes())
+  expect new_set.years() == [2029, 2028]
+  expect causes_in(2028, two_causes(), old_set, new_set)
+    == [single("a", "2", "1/8"), single("b", "4", "6%")]
+}
+
+fn mistake(text: Str) -> Text {
+  _ = parse(text, two_causes()) catch Mistake(e) { return "{e.line else 0}: {e.message}" }
+  "none"
+}
+
+test mistake {
+  ""                      => "0: the file is empty"
+  "name;2027\na;1"        => "1: expected a header such as assumption,2027,2028"
+  "name,FY27"             => "1: \"FY27\" isn't a year"
+  "name,-1"               => "1: \"-1\" isn't a year"
+  "name,2027,02027"       => "1: 2027 has two columns"
+  "name,2027"             => "0: there's no row for a, b"
+  "name,2027\na,1\nc,1"   => "3: \"c\" isn't in any cause"
+  "name,2027\na,1\n\na,1" => "4: a already has a row"
+  "name,2027\na,1,250"    => "2: expected 1 value for a"
+  "name,2027,2028\na,1"   => "2: expected 2 values for a"
+  "name,2027\na,"         => "2: a in 2027 is \"\", not a number such as 1250, -0.5, 2.5% or 1/3"
+  "name,2027\na,\"1"      => "2: a quote isn't closed"
+}

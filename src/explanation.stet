@@ -65,7 +65,7 @@ fn Explanation.checked(causes: [Cause], averages: Averages) -> Explanation {
 
 // The averages don't depend on the order, but the rows and the choice among equally simple mixtures
 // would. So the order that the causes were given in is forgotten first.
-fn in_name_order(causes: [Cause]) -> List<Cause> { causes.sorted_by(cause => cause.name[..]) }
+pub fn in_name_order(causes: [Cause]) -> List<Cause> { causes.sorted_by(cause => cause.name[..]) }
 
 pub proof fn order_is_forgotten(causes: [Cause], reordered: [Cause]) {
   require is_permutation(causes, reordered), causes.all_distinct(cause => cause.name)

@@ -1,0 +1,74 @@
+// What's printed for one year.
+import big { Integer }
+import unicode
+import ./cause { Cause }
+import ./column { Column }
+import ./explanation { Explanation }
+import ./mixtures { Undefined }
+import ./notation { Notation }
+
+pub fn explained(year: Int, exact: Explanation, notation: Notation) -> Text {
+  figures = Column.of(exact, notation.scale())
+  var rows: List<List<Text>> = [["Old forecast", notation.plain(figures.old_forecast)]]
+  for at in largest_first(exact) {
+    cause = exact.contributions[at].cause
+    amount = notation.signed(figures.amounts[at])
+    for line, revision in revisions(cause) {
+      rows.push(if line == 0 { ["  {cause.name}", amount, revision] } else { ["", "", revision] })
+    }
+  }
+
+  if not figures.rounding.is_zero() {
+    rows.push(["  (rounding)", notation.signed(figures.rounding)])
+  }
+
+  rows.push(["New forecast", notation.plain(figures.new_forecast)])
+
+  "{year}: the forecast {movement(exact, figures, notation)}\n"
+    + indented(unicode.format_table(rows, [:left, :right]))
+}
+
+// The change is the one between the printed forecasts, so that the column adds up to it.
+fn movement(exact: Explanation, figures: Column, notation: Notation) -> Text {
+  change = figures.new_forecast.sub(figures.old_forecast)
+  if exact.new_forecast == exact.old_forecast {
+    "didn't move"
+  } else if change.is_zero() {
+    "moved by less than {notation.plain(Integer.from_int(1))}"
+  } else {
+    "{if change.negative { "fell" } else { "rose" }} by {notation.plain(change.abs())}"
+  }
+}
+
+// Returns the contributions' positions. Those of the same size stay in order of name.
+fn largest_first(exact: Explanation) -> List<Int> {
+  sizes = exact.contributions.map(each => each.amount.abs())
+  var order = List.filled_by(sizes.size, at => at)
+  order.sort_with((a, b) => sizes[a].compare(sizes[b]) > 0)
+  order
+}
+
+// Returns at least one line.
+fn revisions(cause: Cause) -> List<Text> {
+  if not cause.is_revised() { return ["unchanged"] }
+  cause.assumptions
+    .filter(each => each.is_revised())
+    .map(each => "{each.name}: {each.old_value.written} to {each.new_value.written}")
+}
+
+pub fn withheld(year: Int, causes: [Cause], mixture: Undefined) -> Text {
+  var rows = List<List<Text>>()
+  for cause in explanation.in_name_order(causes) {
+    is_new = mixture.new_causes.has(cause.name)
+    version = if is_new { "new" } else if cause.is_revised() { "old" } else { "unchanged" }
+    for line, each in cause.assumptions {
+      value = "{each.name} = {if is_new { each.new_value.written } else { each.old_value.written }}"
+      rows.push(if line == 0 { [cause.name, version, value] } else { ["", "", value] })
+    }
+  }
+
+  "{year}: withheld, because {mixture.formula} {mixture.flaw.description} in this mixture\n"
+    + indented(unicode.format_table(rows, []))
+}
+
+fn indented(text: Str) -> Text { text.lines().map(line => "  {line}\n").join("") }

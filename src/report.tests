@@ -1,0 +1,57 @@
+import ./samples { forecast, single }
+
+fn report(text: Str, causes: [Cause]) -> Text {
+  match explanation.explain(forecast(text), 2030, causes) {
+    :explained(exact) => explained(2030, exact, Notation { decimals: 2 })
+    :withheld(mixture) => withheld(2030, causes, mixture)
+  }
+}
+
+fn group(name: Str, members: [Cause]) -> Cause {
+  Cause { name, assumptions: members.flat_map(member => member.assumptions) }
+}
+
+test "the largest cause comes first, with what was revised" {
+  prices = group("Prices", [single("a", "10", "11"), single("b", "0", "1"), single("c", "1", "1")])
+  expect report("(a + b * c) * d", [prices, group("Usage", [single("d", "200", "100")])]) == """
+    2030: the forecast fell by 800.00
+      Old forecast   2,000.00
+        Usage       -1,100.00  d: 200 to 100
+        Prices        +300.00  a: 10 to 11
+                               b: 0 to 1
+      New forecast   1,200.00
+
+    """
+}
+
+test "equal causes get equal figures, and rounding has its own line" {
+  causes = [single("c", "1", "1.0"), single("b", "0", "1"), single("a", "0", "1")]
+  expect report("(a + b) / 3", causes) == """
+    2030: the forecast rose by 0.67
+      Old forecast   0.00
+        a           +0.33  a: 0 to 1
+        b           +0.33  b: 0 to 1
+        c            0.00  unchanged
+        (rounding)  +0.01
+      New forecast   0.67
+
+    """
+}
+
+test "a change too small to print isn't called none" {
+  causes = [single("a", "0", "1"), single("b", "0", "1")]
+  expect report("a - b", causes).starts_with("2030: the forecast didn't move\n")
+  expect report("a / 1000", causes).starts_with("2030: the forecast moved by less than 0.01\n")
+}
+
+test "a withheld year shows the mixture, and no figures" {
+  rates = group("Rates", [single("b", "4%", "5%"), single("c", "1", "2")])
+  expect report("c / (a - b)", [single("d", "7", "7"), single("a", "5%", "6%"), rates]) == """
+    2030: withheld, because forecast divides by zero in this mixture
+      Rates  new        b = 5%
+                        c = 2
+      a      old        a = 5%
+      d      unchanged  d = 7
+
+    """
+}

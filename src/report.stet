@@ -71,4 +71,8 @@ pub fn withheld(year: Int, causes: [Cause], mixture: Undefined) -> Text {
     + indented(unicode.format_table(rows, []))
 }
 
+pub fn not_compared(year: Int, is_in_old_set: Bool) -> Text {
+  "{year}: not compared, because only the {if is_in_old_set { "old" } else { "new" }} assumptions cover it\n"
+}
+
 fn indented(text: Str) -> Text { text.lines().map(line => "  {line}\n").join("") }

@@ -10,12 +10,18 @@
 
 2028: the forecast rose by 154.20
   Old forecast  524.48
-    Prices      +70.16  rent: 1240 to 1390
+  * Prices      +70.16  rent: 1240 to 1390
                         admin_fee: 82 to 85
     Caseload    +60.32  households: 51000 to 56500
-    Policy      +29.52  rent_cap: 1300 to 1500
+  * Policy      +29.52  rent_cap: 1300 to 1500
     Incomes      -5.81  income: 1550 to 1580
     (rounding)   +0.01
   New forecast  678.68
+  * Prices depends heavily on the other causes. Its effect ranges between:
+       +38.56  if applied first
+      +103.73  if applied after Caseload and Policy
+  * Policy depends heavily on the other causes. Its effect ranges between:
+        0.00  if applied first
+      +61.02  if applied after Caseload and Prices
 
 2029: not compared, because only the new assumptions cover it

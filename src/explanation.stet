@@ -4,9 +4,10 @@ import big { Integer }
 import ./cause { Cause }
 import ./formula { Formula }
 import ./fraction { Positive, are_equal }
-import ./mixtures { Averages, Mixtures, Undefined }
+import ./mixtures { Averages, Effect, Effects, Mixtures, Undefined }
 
-pub data Contribution { cause: Cause, amount: Integer }
+// `amount` is the average of the cause's effects over the orders.
+pub data Contribution { cause: Cause, amount: Integer, lowest: Effect, highest: Effect }
 
 // Every Integer in here is a count of 1/denominator.
 pub type Explanation {
@@ -27,10 +28,31 @@ pub spec fn is_unchanged(cause: Cause) -> Bool {
   every each in cause.assumptions { are_equal(each.old_value.number, each.new_value.number) }
 }
 
+// Whether the cause's effects over the orders span more than `percent` of its contribution.
+pub fn Contribution.depends_heavily(self, percent: Size) -> Bool {
+  spec low = @lowest.amount.value()
+  spec high = @highest.amount.value()
+  claim result == (100 * (high - low) > percent * @amount.value().abs())
+
+  // A cause that costs money in one order and saves it in another isn't passed off as steady.
+  claim if low < 0 < high and low <= @amount.value() <= high and percent <= 100 { result }
+
+  // A cause that does the same in every order is never flagged.
+  claim if low == high { not result }
+
+  span = @highest.amount.sub(@lowest.amount)
+  span.mul_int(100).compare(@amount.abs().mul_int(percent)) > 0
+}
+
 pub type Finding = explained(Explanation) | withheld(Undefined)
 
 // Python left out a cause, or its figures don't add up. Only a bug can cause this.
 pub data WrongAnswer {}
+
+fn no_effects() -> Effects {
+  nothing = Effect { amount: Integer.from_int(0), after_causes: [] }
+  Effects { average: Integer.from_int(0), lowest: nothing, highest: nothing }
+}
 
 fn Explanation.checked(causes: [Cause], averages: Averages) -> Explanation {
   claim if succeeds { result.contributions.map(each => each.cause) == causes }
@@ -43,14 +65,14 @@ fn Explanation.checked(causes: [Cause], averages: Averages) -> Explanation {
       if is_unchanged(each.cause) { each.amount.value() == 0 }
     }
 
-    amount = if cause.is_revised() {
+    Effects { average, lowest, highest } = if cause.is_revised() {
       averages.by_cause.get(cause.name) else fail WrongAnswer {}
     } else {
-      Integer.from_int(0)
+      no_effects()
     }
 
-    total = total.add(amount)
-    contributions.push(Contribution { cause, amount })
+    total = total.add(average)
+    contributions.push(Contribution { cause, amount: average, lowest, highest })
   }
 
   if total.compare(averages.new_forecast.sub(averages.old_forecast)) != 0 { fail WrongAnswer {} }

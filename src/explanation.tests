@@ -36,10 +36,12 @@ test "the same mixture is shown whichever cause is given first" {
 
 test "a wrong answer from Python is refused" {
   [zero, one] = [Integer.from_int(0), Integer.from_int(1)]
-  by_cause: Map<Text, Integer> = each(
-    Map.of_pairs([("a", zero)]),              // It doesn't add up.
-    Map.of_pairs([("b", one)]),               // The revised cause is missing.
-    Map.of_pairs([("a", zero), ("b", one)]),  // The unchanged cause is blamed.
+  nothing = no_effects()
+  everything = Effects { ..nothing, average: one }
+  by_cause: Map<Text, Effects> = each(
+    Map.of_pairs([("a", nothing)]),                     // It doesn't add up.
+    Map.of_pairs([("b", everything)]),                  // The revised cause is missing.
+    Map.of_pairs([("a", nothing), ("b", everything)]),  // The unchanged cause is blamed.
   )
 
   averages = Averages { denominator: one, old_forecast: zero, new_forecast: one, by_cause }
@@ -48,4 +50,21 @@ test "a wrong answer from Python is refused" {
     single("a", "0", "1"),
     single("b", "1", "1"),
   ]) fails WrongAnswer {}
+}
+
+// Both a and b go from 0 to 1.
+fn is_a_flagged(text: Str, percent: Size) -> Bool {
+  causes = [single("a", "0", "1"), single("b", "0", "1")]
+  :explained(found) = explain(forecast(text), 2030, causes) else panic("it was withheld")
+  found.contributions[0].depends_heavily(percent)
+}
+
+test is_a_flagged {
+  "a + b", 0              => false
+  "b", 0                  => false
+  "a * (3 + 2 * b)", 50   => false  // It adds 3 or 5, a span of exactly half the average.
+  "a * (3 + 2 * b)", 49   => true
+  "-a * (3 + 2 * b)", 50  => false
+  "-a * (3 + 2 * b)", 49  => true
+  "a * (1 - 2 * b)", 1000 => true  // It adds 1 or -1, which average to nothing.
 }

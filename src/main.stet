@@ -17,11 +17,16 @@ data Options {
   model: cli.File,
   old_set: cli.File,
   new_set: cli.File,
-  decimals: u8 = 2,  // round the figures to N decimal places
+  decimals: u8 = 2,       // round the figures to N decimal places
+  flag_above: Size = 50,  // flag a cause whose effects span more than this share of their average
 }
 
 Options is cli.Cli {
-  model as "MODEL", old_set as "OLD", new_set as "NEW", decimals as "--decimals N"
+  model as "MODEL",
+  old_set as "OLD",
+  new_set as "NEW",
+  decimals as "--decimals N",
+  flag_above as "--flag-above PERCENT"
 }
 
 table Exit   | code: u8 {
@@ -86,7 +91,7 @@ fn run(options: Options) -> Exit {
     }
 
     match finding {
-      :explained(exact) => print(report.explained(year, exact, notation))
+      :explained(exact) => print(report.explained(year, exact, notation, options.flag_above))
       :withheld(mixture) => {
         print(report.withheld(year, causes, mixture))
         exit = :withheld

@@ -29,6 +29,14 @@ test "a year is explained" with scenarios {
   })
 }
 
+test "the threshold for a flag can be moved" with scenarios {
+  with_files(() => {
+    // Funding's effect is 5 or 20/3, which is a span of 2/7 of their average.
+    expect run_command("model old new --flag-above 28").stdout.contains("* Funding depends heavily")
+    expect not run_command("model old new --flag-above 29").stdout.contains("*")
+  })
+}
+
 test "only the year with an undefined mixture is withheld" with scenarios {
   with_files(() => {
     write_file(

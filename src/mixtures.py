@@ -7,7 +7,7 @@ import math
 import operator
 from fractions import Fraction
 
-from stet import Averages, Comparison, Flaw, Operator, Outcome, Step, Undefined
+from stet import Averages, Comparison, Effect, Effects, Flaw, Operator, Outcome, Step, Undefined
 
 
 class UndefinedMixture(Exception):
@@ -118,19 +118,56 @@ def forecast_each_mixture(formulas, year, revised, unchanged):
     return forecasts
 
 
-def average_effect(forecasts, index, cause_count):
+def effects_of(index, forecasts):
+    """Returns what a cause adds to each mixture in which it's still old, simplest first."""
+    bit = 1 << index
+    return {
+        mixture: forecasts[mixture | bit] - forecast
+        for mixture, forecast in forecasts.items()
+        if not mixture & bit
+    }
+
+
+def average_over_orders(effects, cause_count):
     """Averages a cause's effect over all the orders, without listing them.
 
     The effect depends only on which causes came before. The cause is equally often in each place of
     the order, and in a given place it equally often follows each set of that many others.
     """
-    bit = 1 << index
     totals = [Fraction(0)] * cause_count
-    for mixture, forecast in forecasts.items():
-        if not mixture & bit:
-            totals[mixture.bit_count()] += forecasts[mixture | bit] - forecast
+    for mixture, effect in effects.items():
+        totals[mixture.bit_count()] += effect
     by_place = [total / math.comb(cause_count - 1, place) for place, total in enumerate(totals)]
     return sum(by_place) / cause_count
+
+
+def summarize(effects, revised):
+    """Returns a cause's Effects, still in Fractions. Of tied mixtures, it names the simplest."""
+
+    def extreme(pick):
+        mixture = pick(effects, key=effects.get)
+        return Effect(effects[mixture], new_causes(mixture, revised))
+
+    return Effects(average_over_orders(effects, len(revised)), extreme(min), extreme(max))
+
+
+def over_one_denominator(old, new, by_cause):
+    figures = [old, new]
+    for each in by_cause.values():
+        figures += [each.average, each.lowest.amount, each.highest.amount]
+    denominator = math.lcm(*(figure.denominator for figure in figures))
+
+    def units(figure):
+        return figure.numerator * (denominator // figure.denominator)
+
+    def in_units(effect):
+        return Effect(units(effect.amount), effect.after_causes)
+
+    scaled = {
+        name: Effects(units(each.average), in_units(each.lowest), in_units(each.highest))
+        for name, each in by_cause.items()
+    }
+    return Averages(denominator, units(old), units(new), scaled)
 
 
 def average(formulas, year, revised, unchanged):
@@ -139,16 +176,9 @@ def average(formulas, year, revised, unchanged):
     except UndefinedMixture as error:
         return Outcome.undefined(*error.args)
 
-    old, new = forecasts[0], forecasts[(1 << len(revised)) - 1]
-    effects = {
-        cause.name: average_effect(forecasts, index, len(revised))
+    by_cause = {
+        cause.name: summarize(effects_of(index, forecasts), revised)
         for index, cause in enumerate(revised)
     }
-
-    denominator = math.lcm(*(figure.denominator for figure in [old, new, *effects.values()]))
-
-    def units(figure):
-        return figure.numerator * (denominator // figure.denominator)
-
-    by_cause = {name: units(effect) for name, effect in effects.items()}
-    return Outcome.averaged(Averages(denominator, units(old), units(new), by_cause))
+    all_new = (1 << len(revised)) - 1
+    return Outcome.averaged(over_one_denominator(forecasts[0], forecasts[all_new], by_cause))

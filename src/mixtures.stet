@@ -5,12 +5,18 @@ import ./cause { Cause }
 import ./formula { Formula }
 import ./fraction { Positive }
 
+// What a cause adds to the forecast when it's applied after just these other causes.
+pub data Effect { amount: Integer, after_causes: List<Text> }
+
+// A cause's effects over all the orders.
+pub data Effects { average: Integer, lowest: Effect, highest: Effect }
+
 // Every Integer in here is a count of 1/denominator, so that Stet can check them by adding.
 pub data Averages {
   denominator: Positive,
   old_forecast: Integer,
   new_forecast: Integer,
-  by_cause: Map<Text, Integer>,
+  by_cause: Map<Text, Effects>,
 }
 
 pub table Flaw     | description: Str {

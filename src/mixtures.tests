@@ -12,9 +12,11 @@ fn Averages.exact(self, units: Integer) -> Text {
   "{number}"
 }
 
-fn Averages.of(self, cause: Str) -> Text {
-  @exact(@by_cause.get(cause) else panic("a cause was left out"))
+fn Averages.effects(self, cause: Str) -> Effects {
+  @by_cause.get(cause) else panic("a cause was left out")
 }
+
+fn Averages.of(self, cause: Str) -> Text { @exact(@effects(cause).average) }
 
 fn evaluated(text: Str) -> Text {
   found = averages(text, [], unchanged: [single("a", "3", "3")])
@@ -52,6 +54,12 @@ test "two causes share their interaction equally" {
   expect found.of("a") == "250" and found.of("b") == "550"
 }
 
+test "an extreme names only the causes that it takes" {
+  causes = ["a", "b", "c", "d"].map(name => single(name, "0", "1"))
+  effects = averages("a * (b - d) + c", causes).effects("a")
+  expect effects.lowest.after_causes == ["d"] and effects.highest.after_causes == ["b"]
+}
+
 type Small = Int where -9 <= it <= 9
 
 fn plain_forecast(values: [Int; 4]) -> Int {
@@ -70,14 +78,14 @@ test "it agrees with applying four causes in each of their 24 orders" (
   old_values: [Small; 4],
   new_values: [Small; 4],
 ) {
-  var totals = [0; 4]
+  var effects = List.filled(4, List<Int>())
   for order in orders_of([0, 1, 2, 3]) {
     var values = [0; 4]
     for index in 0..4 { values[index] = old_values[index] }
     for index in order {
       before = plain_forecast(values)
       values[index] = new_values[index]
-      totals[index] += plain_forecast(values) - before
+      effects[index].push(plain_forecast(values) - before)
     }
   }
 
@@ -88,8 +96,10 @@ test "it agrees with applying four causes in each of their 24 orders" (
   )
 
   for index, name in names {
-    expected = fraction.parse("{totals[index]}/24") else panic("that's a number")
+    expected = fraction.parse("{effects[index].sum()}/24") else panic("that's a number")
     expect found.of(name) == "{expected}"
+    expect found.exact(found.effects(name).lowest.amount).to_int() == effects[index].min()
+    expect found.exact(found.effects(name).highest.amount).to_int() == effects[index].max()
   }
 }
 

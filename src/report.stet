@@ -3,18 +3,25 @@ import big { Integer }
 import unicode
 import ./cause { Cause }
 import ./column { Column }
-import ./explanation { Explanation }
-import ./mixtures { Undefined }
+import ./explanation { Contribution, Explanation }
+import ./fraction { Positive }
+import ./mixtures { Effect, Undefined }
 import ./notation { Notation }
 
-pub fn explained(year: Int, exact: Explanation, notation: Notation) -> Text {
+pub fn explained(year: Int, exact: Explanation, notation: Notation, flag_above: Size) -> Text {
   figures = Column.of(exact, notation.scale())
-  var rows: List<List<Text>> = [["Old forecast", notation.plain(figures.old_forecast)]]
+  var rows: List<List<Text>> = [["Old forecast", notation.plain(figures.old_forecast)]], notes = ""
   for at in largest_first(exact) {
-    cause = exact.contributions[at].cause
+    contribution = exact.contributions[at]
+    is_flagged = contribution.depends_heavily(flag_above)
+    if is_flagged {
+      notes.add(flag_note(contribution, exact.denominator, notation))
+    }
+
+    label = "{if is_flagged { "*" } else { " " }} {contribution.cause.name}"
     amount = notation.signed(figures.amounts[at])
-    for line, revision in revisions(cause) {
-      rows.push(if line == 0 { ["  {cause.name}", amount, revision] } else { ["", "", revision] })
+    for line, revision in revisions(contribution.cause) {
+      rows.push(if line == 0 { [label, amount, revision] } else { ["", "", revision] })
     }
   }
 
@@ -25,7 +32,22 @@ pub fn explained(year: Int, exact: Explanation, notation: Notation) -> Text {
   rows.push(["New forecast", notation.plain(figures.new_forecast)])
 
   "{year}: the forecast {movement(exact, figures, notation)}\n"
-    + indented(unicode.format_table(rows, [:left, :right]))
+    + indented(unicode.format_table(rows, [:left, :right]) + notes)
+}
+
+fn flag_note(contribution: Contribution, denominator: Positive, notation: Notation) -> Text {
+  rows = [contribution.lowest, contribution.highest].map(effect => {
+    amount = notation.signed(column.round(effect.amount, denominator, notation.scale()))
+    copy [amount, place_in_order(effect)][..]
+  })
+
+  "* {contribution.cause.name} depends heavily on the other causes. Its effect ranges between:\n"
+    + indented(indented(unicode.format_table(rows, [:right])))
+}
+
+fn place_in_order(effect: Effect) -> Text {
+  if effect.after_causes.is_empty() { return "if applied first" }
+  "if applied after {effect.after_causes.join(" and ")}"
 }
 
 // The change is the one between the printed forecasts, so that the column adds up to it.

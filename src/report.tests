@@ -2,7 +2,7 @@ import ./samples { forecast, single }
 
 fn report(text: Str, causes: [Cause]) -> Text {
   match explanation.explain(forecast(text), 2030, causes) {
-    :explained(exact) => explained(2030, exact, Notation { decimals: 2 })
+    :explained(exact) => explained(2030, exact, Notation { decimals: 2 }, flag_above: 50)
     :withheld(mixture) => withheld(2030, causes, mixture)
   }
 }
@@ -11,15 +11,18 @@ fn group(name: Str, members: [Cause]) -> Cause {
   Cause { name, assumptions: members.flat_map(member => member.assumptions) }
 }
 
-test "the largest cause comes first, with what was revised" {
+test "the largest cause comes first, with what was revised and what's flagged" {
   prices = group("Prices", [single("a", "10", "11"), single("b", "0", "1"), single("c", "1", "1")])
   expect report("(a + b * c) * d", [prices, group("Usage", [single("d", "200", "100")])]) == """
     2030: the forecast fell by 800.00
       Old forecast   2,000.00
         Usage       -1,100.00  d: 200 to 100
-        Prices        +300.00  a: 10 to 11
+      * Prices        +300.00  a: 10 to 11
                                b: 0 to 1
       New forecast   1,200.00
+      * Prices depends heavily on the other causes. Its effect ranges between:
+          +200.00  if applied after Usage
+          +400.00  if applied first
 
     """
 }

@@ -25,6 +25,7 @@ pub spec fn is_nearest(
 // Converts a count of 1/denominator to a count of 1/scale. A half goes away from zero.
 pub fn round(units: Integer, denominator: Positive, scale: Positive) -> Integer {
   claim is_nearest(result, scale, units, denominator)
+  claim if scale == denominator { result.value() == units.value() }
 
   units.mul(scale).div_rounded(denominator, :half_up) else panic("the denominator isn't zero")
 }
@@ -48,6 +49,9 @@ pub fn Column.of(exact: Explanation, scale: Positive) -> Column {
   // The rounding line can't hide real money: it's at most half a step for each other line.
   claim 2 * result.rounding.value().abs() <= exact.contributions.size + 2
 
+  // At the explanation's own scale, the contributions add up with nothing left over.
+  claim if scale == exact.denominator { result.rounding.value() == 0 }
+
   old_forecast = round(exact.old_forecast, exact.denominator, scale)
   new_forecast = round(exact.new_forecast, exact.denominator, scale)
   var amounts = List<Integer>(), total = Integer.from_int(0)
@@ -63,6 +67,9 @@ pub fn Column.of(exact: Explanation, scale: Positive) -> Column {
             - exact.contributions[..at].sum(each => each.amount.value()) * scale.value()
         ).abs()
       <= at * exact.denominator.value()
+    invariant if scale == exact.denominator {
+      total.value() == exact.contributions[..at].sum(each => each.amount.value())
+    }
 
     amount = round(contribution.amount, exact.denominator, scale)
     total = total.add(amount)

@@ -52,7 +52,7 @@ pub fn Fraction.has_value_of(self, other: Fraction) -> Bool {
 }
 
 // Prints in lowest terms, as -7/2 or 3.
-Fraction is Shown {
+pub Fraction is Shown {
   fn text(self) -> Text {
     common = @numerator.magnitude.gcd(@denominator.magnitude).to_integer()
     above = @numerator.div_rounded(common, :down) else panic("the denominator isn't zero")

@@ -5,7 +5,7 @@ import cli
 import io
 import system
 import ./assumptions { AssumptionSet }
-import ./explanation
+import ./explanation { Explanation }
 import ./model { Model }
 import ./notation { Notation }
 import ./report
@@ -18,6 +18,7 @@ data Options {
   old_set: cli.File,
   new_set: cli.File,
   decimals: u8 = 2,       // round the figures to N decimal places
+  exact: Bool,            // print the figures as fractions, with no rounding
   flag_above: Size = 50,  // flag a cause whose effects span more than this share of their average
 }
 
@@ -27,6 +28,10 @@ Options is cli.Cli {
   new_set as "NEW",
   decimals as "--decimals N",
   flag_above as "--flag-above PERCENT"
+}
+
+fn Options.notation(self, explanation: Explanation) -> Notation {
+  if @exact { :fractions(explanation.denominator) } else { :decimals(@decimals) }
 }
 
 table Exit   | code: u8 {
@@ -71,7 +76,6 @@ fn run(options: Options) -> Exit {
     fail bad_input("{options.old_set} and {options.new_set} have no year in common")
   }
 
-  notation = Notation { decimals: options.decimals }
   var exit = Exit.explained
   for index, year in Set.of(old_set.years() + new_set.years()).keys().sorted() {
     if index > 0 { print("\n") }
@@ -91,7 +95,8 @@ fn run(options: Options) -> Exit {
     }
 
     match finding {
-      :explained(exact) => print(report.explained(year, exact, notation, options.flag_above))
+      :explained(exact) =>
+        print(report.explained(year, exact, options.notation(exact), options.flag_above))
       :withheld(mixture) => {
         print(report.withheld(year, causes, mixture))
         exit = :withheld

@@ -29,6 +29,21 @@ test "a year is explained" with scenarios {
   })
 }
 
+test "--exact prints fractions" with scenarios {
+  with_files(() => {
+    stdout = """
+      2027: the forecast rose by 15
+        Old forecast     25
+          Places      +55/6  open: 5 to 4
+          Funding     +35/6  funds: 100 to 120
+        New forecast     40
+
+      """
+
+    expect run_command("model old new --exact") == CommandResult { stdout }
+  })
+}
+
 test "the threshold for a flag can be moved" with scenarios {
   with_files(() => {
     // Funding's effect is 5 or 20/3, which is a span of 2/7 of their average.

@@ -1,16 +1,32 @@
 // How the report writes its figures.
 import big { Integer }
-import ./fraction { Positive }
+import ./fraction { Fraction, Positive }
 
-pub data Notation { decimals: u8 }
+pub type Notation = decimals(u8) | fractions(denominator: Positive)
 
 // The number of printed steps in 1.
-pub fn Notation.scale(self) -> Positive { Integer.from_int(10).pow(@decimals) }
+pub fn Notation.scale(self) -> Positive {
+  match self {
+    :decimals(places) => Integer.from_int(10).pow(places)
+    :fractions(denominator) => denominator
+  }
+}
 
-// Writes a count of steps, as in -1,250.50.
+// Writes a count of steps, as in -1,250.50 or -2501/2.
 pub fn Notation.plain(self, steps: Integer) -> Text {
-  digits = steps.magnitude.decimal().pad_start(Int(@decimals) + 1, '0')
-  point = digits.size - @decimals
+  match self {
+    :decimals(places) => as_decimal(steps, places)
+    :fractions(denominator) => Fraction { numerator: steps, denominator }.text()
+  }
+}
+
+pub fn Notation.signed(self, steps: Integer) -> Text {
+  if steps.sign() > 0 { "+{@plain(steps)}" } else { @plain(steps) }
+}
+
+fn as_decimal(steps: Integer, places: Size) -> Text {
+  digits = steps.magnitude.decimal().pad_start(places + 1, '0')
+  point = digits.size - places
   var text = if steps.negative { "-" } else { "" }
   for at, digit in digits.char_list() {
     if at == point {
@@ -23,8 +39,4 @@ pub fn Notation.plain(self, steps: Integer) -> Text {
   }
 
   text
-}
-
-pub fn Notation.signed(self, steps: Integer) -> Text {
-  if steps.sign() > 0 { "+{@plain(steps)}" } else { @plain(steps) }
 }

@@ -1,5 +1,5 @@
 fn written(steps: Int, decimals: u8) -> Text {
-  Notation { decimals }.signed(Integer.from_int(steps))
+  Notation.decimals(decimals).signed(Integer.from_int(steps))
 }
 
 test written {
@@ -11,9 +11,8 @@ test written {
   123456789012, 5 => "+1,234,567.89012"
 }
 
-test "a written figure reads back, once its commas are gone" (steps: Integer, decimals: u8) {
-  notation = Notation { decimals }
-  exact = fraction.Fraction { numerator: steps, denominator: notation.scale() }
+test "a written figure reads back, once its commas are gone" (steps: Integer, notation: Notation) {
+  exact = Fraction { numerator: steps, denominator: notation.scale() }
   expect fraction.parse(notation.signed(steps).replace(",", "")) is some(read)
     and read.has_value_of(exact)
 }

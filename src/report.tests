@@ -2,7 +2,7 @@ import ./samples { forecast, single }
 
 fn report(text: Str, causes: [Cause]) -> Text {
   match explanation.explain(forecast(text), 2030, causes) {
-    :explained(exact) => explained(2030, exact, Notation { decimals: 2 }, flag_above: 50)
+    :explained(exact) => explained(2030, exact, :decimals(2), flag_above: 50)
     :withheld(mixture) => withheld(2030, causes, mixture)
   }
 }

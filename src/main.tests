@@ -107,3 +107,61 @@ test "a reader that goes away ends the tool with 141" with scenarios {
     expect process.wait_for_exit(1m) == 141
   })
 }
+
+// Values this small often tie, stay the same, or make a divisor zero.
+type Small = Int where -2 <= it <= 3
+
+fn write_set(file: Str, names: [Str], values: [Small]) {
+  rows = List.filled_by(names.size, at => "{names[at]},{values[at]}\n")
+  write_file(file, "assumption,2027\n" + rows.join(""))
+}
+
+// Runs the command with the causes in this order.
+fn run_in_order(order: [Int], old_values: [Small; 4], new_values: [Small; 4]) -> CommandResult {
+  causes = ["cause X: a\n", "cause Y: b, c\n", "cause Z: d\n"]
+  write_file(
+    "model",
+    order.map(at => causes[at]).join("") + "forecast = a * d / 3 + 7 / (a + b + c * d + 4)",
+  )
+  write_set("old", ["a", "b", "c", "d"], old_values)
+  write_set("new", ["a", "b", "c", "d"], new_values)
+  run_command("model old new --decimals 0")
+}
+
+test "reordering the causes changes nothing" (old_values: [Small; 4], new_values: [Small; 4])
+    with scenarios {
+  with_files(() => {
+    first = run_in_order([0, 1, 2], old_values, new_values)
+    expect first.exit_code <= 1
+    for order in [[0, 2, 1], [1, 0, 2], [1, 2, 0], [2, 0, 1], [2, 1, 0]] {
+      expect run_in_order(order, old_values, new_values) == first
+    }
+  })
+}
+
+test "a year is withheld if any mixture is undefined, and otherwise its printed column adds up" (
+  old_values: [Small; 4],
+  new_values: [Small; 4],
+) with scenarios {
+  sets = [old_values, new_values]
+  is_undefined = sets.any(x => sets.any(y => sets.any(z => x[0] + y[1] + y[2] * z[3] + 4 == 0)))
+  with_files(() => {
+    run = run_in_order([0, 1, 2], old_values, new_values)
+    expect run.exit_code == if is_undefined { 1 } else { 0 }
+    if is_undefined { return }
+
+    var total = 0
+    for line in run.stdout.lines()[1..] {
+      if line.starts_with("     ") { continue }  // It only lists another revised assumption.
+      figure = line.words().filter_map(word => word.to_int()).first() else panic("it has no figure")
+      if line.starts_with("  New forecast") {
+        expect figure == total
+        return
+      }
+
+      total += figure
+    }
+
+    panic("there's no new forecast")
+  })
+}

@@ -5,6 +5,7 @@ import cli
 import io
 import system
 import ./assumptions { AssumptionSet }
+import ./cause { Cause }
 import ./explanation { Explanation }
 import ./model { Model }
 import ./notation { Notation }
@@ -68,6 +69,18 @@ fn print(text: Str) {
   }
 }
 
+// Each revised cause doubles the work, and from about here a year takes more than a few seconds.
+const many_causes = 16
+
+fn warn_if_slow(year: Int, causes: [Cause]) {
+  count = causes.count(cause => cause.is_revised())
+  if count >= many_causes {
+    io.print_error(
+      "forecast-moved: {year} has {count} revised causes, so its 2^{count} mixtures may take a long time"
+    )
+  }
+}
+
 fn run(options: Options) -> Exit {
   model = read_model(options.model)
   old_set = read_assumptions(options.old_set, model)
@@ -85,6 +98,7 @@ fn run(options: Options) -> Exit {
     }
 
     causes = assumptions.causes_in(year, model, old_set, new_set)
+    warn_if_slow(year, causes)
     finding = explanation.explain(model.formulas, year, causes) catch e {
       problem = match e {
         explanation.WrongAnswer(_) => "Python's figures don't add up, which is a bug"

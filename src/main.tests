@@ -81,6 +81,19 @@ test "only the year with an undefined mixture is withheld" with scenarios {
   })
 }
 
+test "many revised causes get a warning, and are still tried" with scenarios {
+  with_files(() => {
+    numbers = List.filled_by(40, at => at)
+    write_file("model", numbers.map(n => "cause C{n}: x{n}\n").join("") + "forecast = 1 / x0")
+    write_file("old", "assumption,2027\n" + numbers.map(n => "x{n},0\n").join(""))
+    write_file("new", "assumption,2027\n" + numbers.map(n => "x{n},1\n").join(""))
+    run = run_command("model old new")
+    expect run.exit_code == 1 and run.stdout.starts_with("2027: withheld")
+    expect run.stderr
+      == "forecast-moved: 2027 has 40 revised causes, so its 2^40 mixtures may take a long time\n"
+  })
+}
+
 fn refusal(message: Str) -> CommandResult {
   CommandResult { exit_code: 2, stderr: "forecast-moved: {message}\n" }
 }

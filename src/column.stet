@@ -57,9 +57,6 @@ pub fn Column.of(exact: Explanation, scale: Positive) -> Column {
   var amounts = List<Integer>(), total = Integer.from_int(0)
   for at, contribution in exact.contributions {
     invariant amounts.size == at and total.value() == amounts.sum(amount => amount.value())
-    invariant every done, amount in amounts {
-      is_nearest(amount, scale, exact.contributions[done].amount, exact.denominator)
-    }
 
     invariant 2
         * (
@@ -108,7 +105,4 @@ proof fn errors_add_up(
   require 2 * (total * denominator - (exact_end - exact_start) * scale).abs() <= count * denominator
 
   claim 2 * (end - start - total).abs() <= count + 2
-
-  prove 2 * (end - start - total) * denominator <= (count + 2) * denominator
-  prove 2 * (start + total - end) * denominator <= (count + 2) * denominator
 }

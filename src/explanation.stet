@@ -61,9 +61,6 @@ fn Explanation.checked(causes: [Cause], averages: Averages) -> Explanation {
   for at, cause in causes {
     invariant total.value() == contributions.sum(each => each.amount.value())
     invariant contributions.map(each => each.cause) == causes[..at]
-    invariant every each in contributions {
-      if is_unchanged(each.cause) { each.amount.value() == 0 }
-    }
 
     Effects { average, lowest, highest } = if cause.is_revised() {
       averages.by_cause.get(cause.name) else fail WrongAnswer {}

@@ -13,4 +13,12 @@ pub fn Assumption.is_revised(self) -> Bool {
   not @old_value.number.has_value_of(@new_value.number)
 }
 
-pub fn Cause.is_revised(self) -> Bool { @assumptions.any(assumption => assumption.is_revised()) }
+pub spec fn is_unchanged(cause: Cause) -> Bool {
+  every each in cause.assumptions { are_equal(each.old_value.number, each.new_value.number) }
+}
+
+pub fn Cause.is_revised(self) -> Bool {
+  claim result == not is_unchanged(self)
+
+  @assumptions.any(assumption => assumption.is_revised())
+}

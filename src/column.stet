@@ -54,19 +54,15 @@ pub fn Column.of(exact: Explanation, scale: Positive) -> Column {
 
   old_forecast = round(exact.old_forecast, exact.denominator, scale)
   new_forecast = round(exact.new_forecast, exact.denominator, scale)
+  spec denominator = exact.denominator.value()
   var amounts = List<Integer>(), total = Integer.from_int(0)
   for at, contribution in exact.contributions {
     invariant amounts.size == at and total.value() == amounts.sum(amount => amount.value())
+    invariant if scale == exact.denominator { total.value() == exact_total(exact, at) }
 
-    invariant 2
-        * (
-          total.value() * exact.denominator.value()
-            - exact.contributions[..at].sum(each => each.amount.value()) * scale.value()
-        ).abs()
-      <= at * exact.denominator.value()
-    invariant if scale == exact.denominator {
-      total.value() == exact.contributions[..at].sum(each => each.amount.value())
-    }
+    // Each figure adds at most half a step of error.
+    invariant 2 * (total.value() * denominator - exact_total(exact, at) * scale.value()).abs()
+      <= at * denominator
 
     amount = round(contribution.amount, exact.denominator, scale)
     total = total.add(amount)
@@ -80,11 +76,16 @@ pub fn Column.of(exact: Explanation, scale: Positive) -> Column {
     new_forecast.value(),
     exact.old_forecast.value(),
     exact.new_forecast.value(),
-    exact.denominator.value(),
+    denominator,
     scale.value(),
     exact.contributions.size,
   )
   Column { old_forecast, amounts, rounding, new_forecast }
+}
+
+// The total of the first `count` contributions.
+spec fn exact_total(exact: Explanation, count: Int) -> Int {
+  exact.contributions[..count].sum(each => each.amount.value())
 }
 
 // If each end is off by at most half a step, and the total between them by at most `count` halves,

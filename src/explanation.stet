@@ -1,9 +1,9 @@
 // One year's explanation. Python proposes the figures, and they're checked here before they're
 // used.
 import big { Integer }
-import ./cause { Cause }
+import ./cause { Cause, is_unchanged }
 import ./formula { Formula }
-import ./fraction { Positive, are_equal }
+import ./fraction { Positive }
 import ./mixtures { Averages, Effect, Effects, Mixtures, Undefined }
 
 // `amount` is the average of the cause's effects over the orders.
@@ -23,10 +23,6 @@ pub type Explanation {
   claim every each in @contributions {
     if is_unchanged(each.cause) { each.amount.value() == 0 }
   }
-
-pub spec fn is_unchanged(cause: Cause) -> Bool {
-  every each in cause.assumptions { are_equal(each.old_value.number, each.new_value.number) }
-}
 
 // Whether the cause's effects over the orders span more than `percent` of its contribution.
 pub fn Contribution.depends_heavily(self, percent: Size) -> Bool {
@@ -56,6 +52,19 @@ fn no_effects() -> Effects {
 
 fn Explanation.checked(causes: [Cause], averages: Averages) -> Explanation {
   claim if succeeds { result.contributions.map(each => each.cause) == causes }
+
+  // Nothing is adjusted to make it add up: the figures are Python's own.
+  claim if succeeds {
+    result.denominator == averages.denominator
+      and result.old_forecast == averages.old_forecast
+      and result.new_forecast == averages.new_forecast
+  }
+
+  claim if succeeds {
+    every each in result.contributions {
+      is_unchanged(each.cause) or averages.by_cause.get(each.cause.name)?.average == each.amount
+    }
+  }
 
   var contributions = List<Contribution>(), total = Integer.from_int(0)
   for at, cause in causes {

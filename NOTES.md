@@ -11,6 +11,8 @@
   that both cover are explained, and the others are named as not compared.
 - **Can a formula use an earlier year's result?** It can't, so that each year is explained or
   withheld on its own. Growth is given as a level for each year, or as a power of `year`.
+- **Should the work have a limit?** SPEC.md gives none, so there's none. Dozens of revised causes,
+  or a power such as `2 ^ 10 ^ 30`, run until they're interrupted or memory runs out.
 
 ## Rules that must always hold
 1. The contributions add exactly to the change in the forecast, and the printed column adds up too.
@@ -21,3 +23,22 @@
 5. If any mixture makes a formula undefined, that year's explanation is withheld and the mixture is
    shown.
 6. A cause whose effect depends heavily on the others is flagged.
+
+## Other rules
+- The heading's change is the difference of the two printed forecasts, so it can be one last digit
+  away from the exact change. A half rounds away from zero.
+- Causes are listed by the size of their contribution, largest first, and ties by name.
+- Of several undefined mixtures, the one shown has the fewest new causes, and ties go by name. The
+  formula named is the first that's undefined in it. A flag's note picks among ties the same way.
+- A formula that the forecast doesn't use can still withhold a year. The branch that an `if` doesn't
+  choose can't.
+- `-2^2` is -4, `2^3^2` is 512 and `0^0` is 1. Zero to a negative power divides by zero.
+- Values are compared as numbers, so a change from `0.5` to `50%` isn't a revision.
+- Both sets need a number for each assumption in each of their years, and no other rows. A blank
+  cell, a thousands separator or an exponent such as `1e6` is refused, and so are two sets that share
+  no year. The header's first cell is ignored, as are empty rows.
+- An assumption's or a formula's name is ASCII letters, digits and `_`, starts with a letter, and
+  isn't `year` or `cause`. A cause's name is any text without `:`, `#` or a control character, and
+  two can't differ only in case.
+- A formula can nest 500 levels deep. `--decimals` goes up to 255, and `--exact` overrides it.
+- A year with 16 or more revised causes gets a warning on standard error, and is still worked out.

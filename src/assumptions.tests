@@ -29,3 +29,11 @@ test mistake {
   "name,2027\na,"         => "2: a in 2027 is \"\", not a number such as 1250, -0.5, 2.5% or 1/3"
   "name,2027\na,\"1"      => "2: a quote isn't closed"
 }
+
+test "a damaged set is refused, or else has every value" (position: u16, inserted: Char?) {
+  var chars = "é,2027,2028\n\"a\",-1.5,2%\r\nb,1/3,4\n".char_list()
+  at = Int(position) % chars.size
+  if inserted is some(char) { chars[at] = char } else { chars.truncate(at) }
+  set = parse(chars.map(char => "{char}").join(""), two_causes()) catch Mistake(_) { return }
+  for year in set.years() { expect causes_in(year, two_causes(), set, set).size == 2 }
+}

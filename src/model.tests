@@ -46,3 +46,10 @@ test mistake {
   "forecast = forecast"    => "1:12: forecast isn't an assumption or a formula above this one"
   "forecast = x\nx = 1"    => "1:12: x isn't an assumption or a formula above this one"
 }
+
+test "a damaged model is read or refused, and never panics" (position: u16, inserted: Char?) {
+  var chars = "cause É: a, b # c\nforecast = if(a <= 2.5%, -a ^ 2, min(a, b) / (b - 1))".char_list()
+  at = Int(position) % chars.size
+  if inserted is some(char) { chars[at] = char } else { chars.truncate(at) }
+  expect not mistake(chars.map(char => "{char}").join("")).is_empty()
+}

@@ -19,9 +19,13 @@ pub type Explanation {
   // The contributions add exactly to the change in the forecast.
   claim @contributions.sum(each => each.amount.value())
     == @new_forecast.value() - @old_forecast.value()
-  // A cause whose assumptions didn't change contributes zero.
+  // A cause whose assumptions didn't change contributes zero, and has no effect in any order.
   claim every each in @contributions {
-    if is_unchanged(each.cause) { each.amount.value() == 0 }
+    if is_unchanged(each.cause) {
+      each.amount.value() == 0
+        and each.lowest.amount.value() == 0
+        and each.highest.amount.value() == 0
+    }
   }
 
 // Whether the cause's effects over the orders span more than `percent` of its contribution.
@@ -50,25 +54,42 @@ fn no_effects() -> Effects {
   Effects { average: Integer.from_int(0), lowest: nothing, highest: nothing }
 }
 
+// Whether every figure is Python's own: the forecasts, and each revised cause's average, lowest and
+// highest effects, with the causes that those come after.
+spec fn has_figures_of(found: Explanation, averages: Averages) -> Bool {
+  found.denominator == averages.denominator
+    and found.old_forecast == averages.old_forecast
+    and found.new_forecast == averages.new_forecast
+    and every each in found.contributions {
+      is_unchanged(each.cause)
+        or averages.by_cause.get(each.cause.name)
+          == Effects { average: each.amount, lowest: each.lowest, highest: each.highest }
+    }
+}
+
+// Whether each revised cause has an average, and those add up to the change in the forecast.
+spec fn adds_up(averages: Averages, causes: [Cause]) -> Bool {
+  every cause in causes { is_unchanged(cause) or averages.by_cause.has(cause.name) }
+    and causes.sum(cause => share_of(cause, averages))
+      == averages.new_forecast.value() - averages.old_forecast.value()
+}
+
+spec fn share_of(cause: Cause, averages: Averages) -> Int {
+  effects = averages.by_cause.get(cause.name) else return 0
+  if is_unchanged(cause) { 0 } else { effects.average.value() }
+}
+
 fn Explanation.checked(causes: [Cause], averages: Averages) -> Explanation {
+  claim succeeds == adds_up(averages, causes)
   claim if succeeds { result.contributions.map(each => each.cause) == causes }
 
-  // Nothing is adjusted to make it add up: the figures are Python's own.
-  claim if succeeds {
-    result.denominator == averages.denominator
-      and result.old_forecast == averages.old_forecast
-      and result.new_forecast == averages.new_forecast
-  }
-
-  claim if succeeds {
-    every each in result.contributions {
-      is_unchanged(each.cause) or averages.by_cause.get(each.cause.name)?.average == each.amount
-    }
-  }
+  // Nothing is adjusted to make it add up.
+  claim if succeeds { has_figures_of(result, averages) }
 
   var contributions = List<Contribution>(), total = Integer.from_int(0)
   for at, cause in causes {
     invariant total.value() == contributions.sum(each => each.amount.value())
+    invariant total.value() == causes[..at].sum(each => share_of(each, averages))
     invariant contributions.map(each => each.cause) == causes[..at]
 
     Effects { average, lowest, highest } = if cause.is_revised() {
@@ -110,6 +131,17 @@ pub fn explain(formulas: [Formula], year: Int, causes: [Cause]) -> Finding {
   // Each cause has one contribution.
   claim if succeeds and result is :explained(found) {
     found.contributions.map(each => each.cause) == in_name_order(causes)
+  }
+
+  // An explanation has Python's figures, and those are refused only if they don't add up.
+  claim every Mixtures.average(_, _, _, _) returned answer {
+    if answer is :ok(:averaged(averages)) {
+      if adds_up(averages, in_name_order(causes)) {
+        succeeds and result is :explained(found) and has_figures_of(found, averages)
+      } else {
+        fails WrongAnswer
+      }
+    }
   }
 
   // Python never sees the order that the causes were given in.

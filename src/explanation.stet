@@ -114,7 +114,13 @@ fn Explanation.checked(causes: [Cause], averages: Averages) -> Explanation {
 
 // The averages don't depend on the order, but the rows and the choice among equally simple mixtures
 // would. So the order that the causes were given in is forgotten first.
-pub fn in_name_order(causes: [Cause]) -> List<Cause> { causes.sorted_by(cause => cause.name[..]) }
+pub fn in_name_order(causes: [Cause]) -> List<Cause> {
+  // No cause is lost, repeated or altered. The claims on `explain` rely on this.
+  claim is_permutation(result, causes)
+  claim every at in 1..result.size { result[at - 1].name <= result[at].name }
+
+  causes.sorted_by(cause => cause.name[..])
+}
 
 pub proof fn order_is_forgotten(causes: [Cause], reordered: [Cause]) {
   require is_permutation(causes, reordered), causes.all_distinct(cause => cause.name)
@@ -126,6 +132,11 @@ pub fn explain(formulas: [Formula], year: Int, causes: [Cause]) -> Finding {
   // A year is withheld just when Python finds an undefined mixture.
   claim if succeeds {
     (result is :withheld(_)) == (Mixtures.average returned :ok(:undefined(_)))
+  }
+
+  // An undefined mixture is always passed on, just as Python found it.
+  claim every Mixtures.average(_, _, _, _) returned answer {
+    if answer is :ok(:undefined(mixture)) { succeeds and result == :withheld(mixture) }
   }
 
   // Each cause has one contribution.
@@ -142,6 +153,12 @@ pub fn explain(formulas: [Formula], year: Int, causes: [Cause]) -> Finding {
         fails WrongAnswer
       }
     }
+  }
+
+  // Python is asked once, about these formulas and this year.
+  claim Mixtures.average.calls.size == 1
+  claim before Mixtures.average(asked_formulas, asked_year, _, _) {
+    asked_formulas == formulas and asked_year == year
   }
 
   // Python never sees the order that the causes were given in.

@@ -52,6 +52,11 @@ test "a wrong answer from Python is refused" {
   ]) fails WrongAnswer {}
 }
 
+test "a year that Python doesn't answer for is neither explained nor withheld" {
+  Mixtures.average.answer_next(each(:timed_out, :canceled, :malformed))
+  expect explain(forecast("a"), 2030, [single("a", "0", "1")]) fails NoAnswer {}
+}
+
 // Both a and b go from 0 to 1.
 fn is_a_flagged(text: Str, percent: Size) -> Bool {
   causes = [single("a", "0", "1"), single("b", "0", "1")]

@@ -8,31 +8,70 @@ import ./fraction { Positive }
 import ./mixtures { Effect, Undefined }
 import ./notation { Notation }
 
+// A row of a year's table. It takes a line for each of its revisions.
+data Row { label: Text, figure: Integer, revisions: List<Text> = [] }
+
 pub fn explained(year: Int, exact: Explanation, notation: Notation, flag_above: Size) -> Text {
+  // Each cause has one row, which is starred just if the cause depends heavily on the others.
+  claim before lay_out(_, rows, _, _) {
+    rows.size == exact.contributions.size and every place, at in largest_first(exact) {
+      is_label_for(rows[place].label, exact.contributions[at], flag_above)
+    }
+  }
+
+  // Just those causes get a note.
+  claim before lay_out(_, _, notes, _) {
+    notes
+      == largest_first(exact)
+        .map(at => exact.contributions[at])
+        .filter(each => each.depends_heavily(flag_above))
+        .map(each => flag_note(each, exact.denominator, notation))
+  }
+
+  claim any lay_out(_, _, _, _) returned text { result.ends_with(text) }
+
   figures = Column.of(exact, notation.scale())
-  var rows: List<List<Text>> = [["Old forecast", notation.plain(figures.old_forecast)]], notes = ""
+  var rows = List<Row>(), notes = List<Text>()
   for at in largest_first(exact) {
     contribution = exact.contributions[at]
     is_flagged = contribution.depends_heavily(flag_above)
     if is_flagged {
-      notes.add(flag_note(contribution, exact.denominator, notation))
+      notes.push(flag_note(contribution, exact.denominator, notation))
     }
 
     label = "{if is_flagged { "*" } else { " " }} {contribution.cause.name}"
-    amount = notation.signed(figures.amounts[at])
-    for line, revision in revisions(contribution.cause) {
-      rows.push(if line == 0 { [label, amount, revision] } else { ["", "", revision] })
+    rows.push(Row { label, figure: figures.amounts[at], revisions: revisions(contribution.cause) })
+  }
+
+  "{year}: the forecast {movement(exact, figures, notation)}\n"
+    + lay_out(figures, rows, notes, notation)
+}
+
+spec fn is_label_for(label: Text, contribution: Contribution, flag_above: Size) -> Bool {
+  name = contribution.cause.name
+  if contribution.depends_heavily(flag_above) { label == "* {name}" } else { label == "  {name}" }
+}
+
+fn lay_out(figures: Column, rows: [Row], notes: [Text], notation: Notation) -> Text {
+  var cells: List<List<Text>> = [["Old forecast", notation.plain(figures.old_forecast)]]
+  for row in rows {
+    for line, revision in row.revisions {
+      cells.push(
+        if line == 0 {
+          [row.label, notation.signed(row.figure), revision]
+        } else {
+          ["", "", revision]
+        }
+      )
     }
   }
 
   if not figures.rounding.is_zero() {
-    rows.push(["  (rounding)", notation.signed(figures.rounding)])
+    cells.push(["  (rounding)", notation.signed(figures.rounding)])
   }
 
-  rows.push(["New forecast", notation.plain(figures.new_forecast)])
-
-  "{year}: the forecast {movement(exact, figures, notation)}\n"
-    + indented(unicode.format_table(rows, [:left, :right]) + notes)
+  cells.push(["New forecast", notation.plain(figures.new_forecast)])
+  indented(unicode.format_table(cells, [:left, :right]) + notes.join(""))
 }
 
 fn flag_note(contribution: Contribution, denominator: Positive, notation: Notation) -> Text {
@@ -64,6 +103,10 @@ fn movement(exact: Explanation, figures: Column, notation: Notation) -> Text {
 
 // Returns the contributions' positions. Those of the same size stay in order of name.
 fn largest_first(exact: Explanation) -> List<Int> {
+  claim is_permutation(result, range_list(0, exact.contributions.size))
+  claim result.size == exact.contributions.size
+  claim every at in result { 0 <= at < exact.contributions.size }
+
   sizes = exact.contributions.map(each => each.amount.abs())
   var order = List.filled_by(sizes.size, at => at)
   order.sort_with((a, b) => sizes[a].compare(sizes[b]) > 0)

@@ -1,15 +1,15 @@
 // What's printed for one year.
 import big { Integer }
 import unicode
-import ./cause { Cause }
+import ./cause { Assumption, Cause, is_unchanged }
 import ./column { Column }
 import ./explanation { Contribution, Explanation }
-import ./fraction { Positive }
+import ./fraction { Positive, are_equal }
 import ./mixtures { Effect, Undefined }
 import ./notation { Notation }
 
 // A row of a year's table. It takes a line for each of its revisions.
-data Row { label: Text, figure: Integer, revisions: List<Text> = [] }
+data Row { label: Text, figure: Integer, revisions: List<Text> }
 
 pub fn explained(year: Int, exact: Explanation, notation: Notation, flag_above: Size) -> Text {
   // Each cause has one row, which is starred just if the cause depends heavily on the others.
@@ -26,6 +26,14 @@ pub fn explained(year: Int, exact: Explanation, notation: Notation, flag_above: 
         .map(at => exact.contributions[at])
         .filter(each => each.depends_heavily(flag_above))
         .map(each => flag_note(each, exact.denominator, notation))
+  }
+
+  // Each row has its own cause's revisions, and its own figure from the column that adds up.
+  claim before lay_out(shown, rows, _, _) {
+    shown == Column.of(exact, notation.scale()) and every place, at in largest_first(exact) {
+      rows[place].figure == shown.amounts[at]
+        and rows[place].revisions == revisions(exact.contributions[at].cause)
+    }
   }
 
   claim any lay_out(_, _, _, _) returned text { result.ends_with(text) }
@@ -113,12 +121,26 @@ fn largest_first(exact: Explanation) -> List<Int> {
   order
 }
 
-// Returns at least one line.
 fn revisions(cause: Cause) -> List<Text> {
+  // Without a line, the cause's figure would be missing from the column.
+  claim not result.is_empty()
+
+  // An unchanged assumption is never listed as a reason, even in a revised cause.
+  claim if is_unchanged(cause) {
+    result == ["unchanged"]
+  } else {
+    result
+      == cause.assumptions
+        .filter(each => not are_equal(each.old_value.number, each.new_value.number))
+        .map(each => describe_revision(each))
+  }
+
   if not cause.is_revised() { return ["unchanged"] }
-  cause.assumptions
-    .filter(each => each.is_revised())
-    .map(each => "{each.name}: {each.old_value.written} to {each.new_value.written}")
+  cause.assumptions.filter(each => each.is_revised()).map(each => describe_revision(each))
+}
+
+fn describe_revision(assumption: Assumption) -> Text {
+  "{assumption.name}: {assumption.old_value.written} to {assumption.new_value.written}"
 }
 
 pub fn withheld(year: Int, causes: [Cause], mixture: Undefined) -> Text {

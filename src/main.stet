@@ -7,6 +7,7 @@ import system
 import ./assumptions { AssumptionSet }
 import ./cause { Cause }
 import ./explanation { Explanation }
+import ./formula { Formula }
 import ./model { Model }
 import ./notation { Notation }
 import ./report
@@ -81,6 +82,53 @@ fn warn_if_slow(year: Int, causes: [Cause]) {
   }
 }
 
+fn print_year(formulas: [Formula], year: Int, causes: [Cause], options: Options) -> Exit {
+  // What's reported is what was found for this year, with the user's threshold for a flag.
+  claim before report.explained(heading, exact, _, flag_above) {
+    heading == year
+      and flag_above == options.flag_above
+      and last explanation.explain(formulas, year, causes) returned finding
+      and finding == :explained(exact)
+  }
+
+  claim before report.withheld(heading, shown, mixture) {
+    heading == year
+      and shown == causes
+      and last explanation.explain(formulas, year, causes) returned finding
+      and finding == :withheld(mixture)
+  }
+
+  // That report is printed, and nothing else is.
+  claim print.calls.size <= 1
+  claim if succeeds {
+    if result is :withheld {
+      last report.withheld returned text and print(text) returned _
+    } else {
+      last report.explained returned text and print(text) returned _
+    }
+  }
+
+  finding = explanation.explain(formulas, year, causes) catch e {
+    problem = match e {
+      explanation.WrongAnswer(_) => "Python's figures don't add up, which is a bug"
+      NoAnswer(_) => "Python didn't answer"
+    }
+
+    fail Failure { exit: :incomplete, message: "stopped at {year}: {problem}" }
+  }
+
+  match finding {
+    :explained(exact) => {
+      print(report.explained(year, exact, options.notation(exact), options.flag_above))
+      :explained
+    }
+    :withheld(mixture) => {
+      print(report.withheld(year, causes, mixture))
+      :withheld
+    }
+  }
+}
+
 fn run(options: Options) -> Exit {
   model = read_model(options.model)
   old_set = read_assumptions(options.old_set, model)
@@ -99,23 +147,7 @@ fn run(options: Options) -> Exit {
 
     causes = assumptions.causes_in(year, model, old_set, new_set)
     warn_if_slow(year, causes)
-    finding = explanation.explain(model.formulas, year, causes) catch e {
-      problem = match e {
-        explanation.WrongAnswer(_) => "Python's figures don't add up, which is a bug"
-        NoAnswer(_) => "Python didn't answer"
-      }
-
-      fail Failure { exit: :incomplete, message: "stopped at {year}: {problem}" }
-    }
-
-    match finding {
-      :explained(exact) =>
-        print(report.explained(year, exact, options.notation(exact), options.flag_above))
-      :withheld(mixture) => {
-        print(report.withheld(year, causes, mixture))
-        exit = :withheld
-      }
-    }
+    if print_year(model.formulas, year, causes, options) is :withheld { exit = :withheld }
   }
 
   exit

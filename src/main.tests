@@ -1,5 +1,7 @@
 // These tests run the real main, and the real Python, on a simulated machine.
+import big { Integer }
 import server/scenarios { CommandResult, run_command, start_command, write_file }
+import ./mixtures { Averages, Mixtures }
 
 fn with_files(scene: fn()) {
   files = [
@@ -110,6 +112,24 @@ test "bad input is refused before anything is printed" with scenarios {
     write_file("x", "assumption,2030\nfunds,1\nopen,1\nclosed,0")
     expect run_command("model old x") == refusal("old and x have no year in common")
     expect run_command("model old new --decimals -1").exit_code == 2
+  })
+}
+
+test "the report stops at a year that has no sound answer from Python" with scenarios {
+  with_files(() => {
+    one = Integer.from_int(1)
+    empty = Averages { denominator: one, old_forecast: one, new_forecast: one, by_cause: Map() }
+    Mixtures.average.answer_next(:ok(:averaged(empty)))
+    expect run_command("model old new") == CommandResult {
+      exit_code: 3,
+      stderr: "forecast-moved: stopped at 2027: Python's figures don't add up, which is a bug\n",
+    }
+
+    Mixtures.average.answer_next(:malformed)
+    expect run_command("model old new") == CommandResult {
+      exit_code: 3,
+      stderr: "forecast-moved: stopped at 2027: Python didn't answer\n",
+    }
   })
 }
 

@@ -96,6 +96,19 @@ pub fn causes_in(
 ) -> List<Cause> {
   require old_set.covers(year), new_set.covers(year)
 
+  claim result.map(cause => cause.name) == model.groups.map(group => group.cause)
+  claim every at, cause in result {
+    cause.assumptions.map(each => each.name) == model.groups[at].assumptions
+  }
+
+  // Old and new aren't swapped, and nor are years or rows.
+  claim every cause in result {
+    every each in cause.assumptions {
+      old_set.by_year.get(year)?.get(each.name) == each.old_value
+        and new_set.by_year.get(year)?.get(each.name) == each.new_value
+    }
+  }
+
   model.groups.map(group => Cause {
     name: group.cause,
     assumptions: group.assumptions.map(name => Assumption {

@@ -129,6 +129,9 @@ pub proof fn order_is_forgotten(causes: [Cause], reordered: [Cause]) {
 }
 
 pub fn explain(formulas: [Formula], year: Int, causes: [Cause]) -> Finding {
+  // Two causes of one name would share an answer, and would keep the order they were given in.
+  proved require causes.all_distinct(cause => cause.name)
+
   // A year is withheld just when Python finds an undefined mixture.
   claim if succeeds {
     (result is :withheld(_)) == (Mixtures.average returned :ok(:undefined(_)))

@@ -83,6 +83,8 @@ fn warn_if_slow(year: Int, causes: [Cause]) {
 }
 
 fn print_year(formulas: [Formula], year: Int, causes: [Cause], options: Options) -> Exit {
+  proved require causes.all_distinct(cause => cause.name)
+
   // What's reported is what was found for this year, with the user's threshold for a flag.
   claim before report.explained(heading, exact, _, flag_above) {
     heading == year

@@ -11,6 +11,8 @@ pub data Group { cause: Text, assumptions: List<Text> }
 
 // Each formula uses only `year`, the assumptions and the formulas before it. One is `forecast`.
 pub type Model { pub readonly groups: List<Group>, pub readonly formulas: List<Formula> }
+  // Causes are put in order by name, and Python's answers are looked up by it.
+  claim @groups.all_distinct(group => group.cause)
 
 pub fn parse(text: Str) -> Model {
   var input = scan.new(text.trim_prefix("\u{feff}"), scan.Comments { line: "#" })
@@ -41,6 +43,10 @@ pub fn Model.assumptions(self) -> List<Text> { @groups.flat_map(group => group.a
 const ends_cause_name = ascii_set(":#\r\n")
 
 fn read_cause_name(edit input: Scanner, earlier: [Group]) -> Text {
+  claim if succeeds {
+    every group in earlier { group.cause != result }
+  }
+
   start = input.offset()
   name = unicode.trim(input.eat_until_one_of(ends_cause_name))
   if name.is_empty() or not input.eat(":") {

@@ -1,6 +1,8 @@
 // These tests run the real main, and the real Python, on a simulated machine.
 import big { Integer }
+import random
 import server/scenarios { CommandResult, run_command, start_command, write_file }
+import ./budgets { Budget }
 import ./mixtures { Averages, Mixtures }
 
 fn with_files(scene: fn()) {
@@ -196,5 +198,24 @@ test "a year is withheld if any mixture is undefined, and otherwise its printed 
     }
 
     panic("there's no new forecast")
+  })
+}
+
+fn run_budget(budget: Budget, options: Str) -> CommandResult {
+  write_file("model", budget.model_file())
+  write_file("old", budget.old_file())
+  write_file("new", budget.new_file())
+  run_command("model old new {options}")
+}
+
+test "reordering the causes of any budget changes nothing" (seed: u64) with scenarios {
+  with_files(() => {
+    var budget = budgets.draw(seed), rng = random.new(seed)
+    first = run_budget(budget, "--decimals 1")
+    expect first.exit_code <= 1
+    for _ in 0..3 {
+      rng.shuffle(edit budget.causes)
+      expect run_budget(budget, "--decimals 1") == first
+    }
   })
 }

@@ -85,7 +85,8 @@ fn draw_expression(edit rng: Rng, known: [Text], assumptions: [Text], depth: Int
   parts = List.filled_by(4, _ => draw_expression(edit rng, known, assumptions, depth - 1))
   match rng.below(16) {
     0 => :infix(parts[0], "/", parts[1])
-    1 => :infix(parts[0], "^", draw_leaf(edit rng, assumptions))
+    1 if rng.chance(0.3) => :infix(parts[0], "^", :name(pick(edit rng, assumptions)))
+    1 => :infix(parts[0], "^", :number("{rng.between(-1, 3)}"))
     2 => :negated(parts[0])
     3..=4 => :extreme(pick(edit rng, ["min", "max"]), copy parts[..rng.between(2, 3)])
     5..=6 => {

@@ -4,6 +4,7 @@ import random
 import server/scenarios { CommandResult, run_command, start_command, write_file }
 import ./budgets { Budget }
 import ./mixtures { Averages, Mixtures }
+import ./plain_report
 
 fn with_files(scene: fn()) {
   files = [
@@ -216,6 +217,40 @@ test "reordering the causes of any budget changes nothing" (seed: u64) with scen
     for _ in 0..3 {
       rng.shuffle(edit budget.causes)
       expect run_budget(budget, "--decimals 1") == first
+    }
+  })
+}
+
+// Returns the report's lines, without their padding.
+fn compare_with_plain_version(seed: u64, flag_above: u8) -> List<Text> {
+  budget = budgets.draw(seed)
+  expected = plain_report.lines(budget, flag_above)
+  run = run_budget(budget, "--exact --flag-above {flag_above}")
+  expect run.stdout.lines().map(line => line.words().list().join(" ")) == expected
+  expect run.exit_code == if expected.any(line => line.contains("withheld")) { 1 } else { 0 }
+  expect run.stderr == ""
+  expected
+}
+
+test "a budget's report agrees with applying its causes in every order" (seed: u64, flag_above: u8)
+    with scenarios {
+  with_files(() => { _ = compare_with_plain_version(seed, flag_above) })
+}
+
+test "200 budgets agree with the plain version, and between them have every kind of line"
+    with scenarios {
+  with_files(() => {
+    var lines = List<Text>()
+    for seed in 0..200 {
+      lines.append(compare_with_plain_version(u64(seed), flag_above: 50))
+    }
+
+    for words in [
+      "rose by", "fell by", "didn't move", "0 unchanged", "if applied first", "if applied after",
+      " and ", "because base", "because rate", "because forecast", "divides by zero", "isn't whole",
+      " new x", " old x",
+    ] {
+      expect lines.any(line => line.contains(words))
     }
   })
 }

@@ -1,4 +1,5 @@
 import ./fraction { Fraction }
+import ./plain_report { orders_of }
 import ./samples { forecast, single }
 
 fn averages(text: Str, revised: [Cause], unchanged: [Cause] = []) -> Averages {
@@ -65,13 +66,6 @@ type Small = Int where -9 <= it <= 9
 fn plain_forecast(values: [Int; 4]) -> Int {
   [a, b, c, d] = values
   a * b * c * d + max(a - b, c) * d + if a < c { b * b } else { 7 }
-}
-
-fn orders_of(items: [Int]) -> List<List<Int>> {
-  if items.is_empty() { return [[]] }
-  items.flat_map(
-    first => orders_of(items.filter(item => item != first)).map(rest => [first] + rest)
-  )
 }
 
 test "it agrees with applying four causes in each of their 24 orders" (

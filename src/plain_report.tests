@@ -1,0 +1,143 @@
+// A plain version of the report with --exact, which applies the causes in every order. All that it
+// shares with the command is reading and printing one number. Its lines aren't padded.
+import ./budgets { Budget, Input, years }
+import ./fraction { Fraction }
+import ./plain_formulas { Forecast, compare, difference, magnitude, number, product, sum }
+
+// One year of a budget. A mixture is the sorted names of the causes that have their new values.
+data Year { budget: Budget, at: Int }
+
+pub fn lines(budget: Budget, flag_above: Int) -> List<Text> {
+  var all = List<Text>()
+  for at in 0..years.size {
+    if at > 0 { all.push("") }
+    year = Year { budget, at }
+    all.append(year.withheld() else year.explained(flag_above))
+  }
+
+  all
+}
+
+pub fn orders_of<T: Copy + Equal>(items: [T]) -> List<List<T>> {
+  if items.is_empty() { return [[]] }
+  items.flat_map(
+    first => orders_of(items.filter(item => item != first)).map(rest => [first] + rest)
+  )
+}
+
+fn simplest_first(mixtures: [List<Text>]) -> List<List<Text>> {
+  mixtures.sorted().sorted_by(mixture => mixture.size)
+}
+
+fn Year.value(self, input: Input, mixture: [Text]) -> Text {
+  if mixture.has(input.cause) { input.new_values[@at] } else { input.old_values[@at] }
+}
+
+fn Year.try_forecast(self, mixture: [Text]) -> Forecast {
+  var values = Map.of(@budget.inputs, input => (input.name, number(@value(input, mixture))))
+  values["year"] = Fraction.whole(years[@at])
+  plain_formulas.forecast(@budget.formulas, values)
+}
+
+fn Year.forecast(self, mixture: [Text]) -> Fraction {
+  :defined(amount) = @try_forecast(mixture) else panic("the year wasn't withheld")
+  amount
+}
+
+fn Year.revisions(self, cause: Str) -> List<Text> {
+  @budget.inputs_of(cause)
+    .filter(input => compare(number(input.old_values[@at]), number(input.new_values[@at])) != 0)
+    .map(input => "{input.name}: {input.old_values[@at]} to {input.new_values[@at]}")
+}
+
+fn Year.withheld(self) -> List<Text>? {
+  var mixtures = Set<List<Text>>()
+  for order in orders_of(@budget.causes) {
+    for count in 0..=order.size { mixtures.add(order[..count].sorted()) }
+  }
+
+  for mixture in simplest_first(mixtures.keys()) {
+    :undefined(why) = @try_forecast(mixture) else continue
+    var report: List<Text> = ["{years[@at]}: withheld, because {why} in this mixture"]
+    for cause in @budget.causes.sorted() {
+      version = if @revisions(cause).is_empty() {
+        "unchanged"
+      } else if mixture.has(cause) {
+        "new"
+      } else {
+        "old"
+      }
+
+      values = @budget.inputs_of(cause).map(input => "{input.name} = {@value(input, mixture)}")
+      report.append(labeled("{cause} {version}", values))
+    }
+
+    return report
+  }
+
+  none
+}
+
+data Effect { amount: Fraction, after: List<Text> }
+data Share { cause: Text, average: Fraction, lowest: Effect, highest: Effect }
+
+fn Year.share(self, cause: Str) -> Share {
+  earlier = orders_of(@budget.causes).map(order => {
+    place = order.find(cause) else panic("an order has every cause")
+    order[..place].sorted()
+  })
+
+  effects = simplest_first(earlier).map(after => {
+    Effect { amount: difference(@forecast(after + [cause]), @forecast(after)), after }
+  })
+
+  var total = Fraction.whole(0), lowest = effects[0], highest = effects[0]
+  for effect in effects {
+    total = sum(total, effect.amount)
+    if compare(effect.amount, lowest.amount) < 0 { lowest = effect }
+    if compare(effect.amount, highest.amount) > 0 { highest = effect }
+  }
+
+  Share { cause, average: product(total, number("1/{effects.size}")), lowest, highest }
+}
+
+fn Year.explained(self, flag_above: Int) -> List<Text> {
+  (old_forecast, new_forecast) = (@forecast([]), @forecast(@budget.causes))
+  var shares = @budget.causes.sorted().map(cause => @share(cause))
+  shares.sort_with((a, b) => compare(magnitude(a.average), magnitude(b.average)) > 0)
+
+  var rows = List<Text>(), notes = List<Text>()
+  for share in shares {
+    span = difference(share.highest.amount, share.lowest.amount)
+    is_flagged = compare(span, product(number("{flag_above}%"), magnitude(share.average))) > 0
+    label = "{if is_flagged { "* " } else { "" }}{share.cause} {signed(share.average)}"
+    revisions = @revisions(share.cause)
+    rows.append(labeled(label, if revisions.is_empty() { ["unchanged"] } else { revisions }))
+    if is_flagged {
+      notes.push("* {share.cause} depends heavily on the other causes. Its effect ranges between:")
+      notes.extend([share.lowest.line(), share.highest.line()])
+    }
+  }
+
+  heading = "{years[@at]}: the forecast {movement(difference(new_forecast, old_forecast))}"
+  [heading, "Old forecast {old_forecast}"] + rows + ["New forecast {new_forecast}"] + notes
+}
+
+fn Effect.line(self) -> Text {
+  place = if @after.is_empty() { "first" } else { "after {@after.join(" and ")}" }
+  "{signed(@amount)} if applied {place}"
+}
+
+fn movement(change: Fraction) -> Text {
+  match change.numerator.sign() {
+    0 => "didn't move"
+    1 => "rose by {change}"
+    else => "fell by {magnitude(change)}"
+  }
+}
+
+fn signed(amount: Fraction) -> Text {
+  if amount.numerator.sign() > 0 { "+{amount}" } else { "{amount}" }
+}
+
+fn labeled(label: Str, details: [Text]) -> List<Text> { ["{label} {details[0]}"] + details[1..] }

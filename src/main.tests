@@ -2,7 +2,7 @@
 import big { Integer }
 import random
 import server/scenarios { CommandResult, run_command, start_command, write_file }
-import ./budgets { Budget }
+import ./budgets { Budget, Definition, Input }
 import ./mixtures { Averages, Mixtures }
 import ./plain_report
 
@@ -251,6 +251,31 @@ test "200 budgets agree with the plain version, and between them have every kind
       " new x", " old x",
     ] {
       expect lines.any(line => line.contains(words))
+    }
+  })
+}
+
+test "an unchanged assumption counts for no more than a constant, whichever cause it's in" (
+  seed: u64,
+) with scenarios {
+  with_files(() => {
+    // Each formula is multiplied by k, which stays at 3/2.
+    var budget = budgets.draw(seed)
+    for edit formula in budget.formulas {
+      formula.expression = :infix(:name("k"), "*", formula.expression)
+    }
+
+    constant = Definition { name: "k", expression: :number("1.5") }
+    expected = run_budget(Budget { ..budget, formulas: [constant] + budget.formulas }, "--exact")
+    expect expected.exit_code <= 1
+    for cause in budget.causes {
+      input = Input { name: "k", cause, old_values: ["1.5", "3/2"], new_values: ["1.5", "150%"] }
+      run = run_budget(Budget { ..budget, inputs: budget.inputs + [input] }, "--exact")
+      expect run.exit_code == expected.exit_code
+
+      // Only a withheld year's mixture mentions it.
+      expect run.stdout.lines().filter(line => not line.contains(" k = "))
+        == expected.stdout.lines()
     }
   })
 }

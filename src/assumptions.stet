@@ -20,15 +20,13 @@ pub fn parse(text: Str, model: Model) -> AssumptionSet {
 
 fn read_rows(text: Str, names: Set<Text>) -> AssumptionSet {
   var reader = csv.reader(text, ',')
-  if not reader.next() { fail Mistake { line: none, message: "the file is empty" } }
+  if not next_filled_row(edit reader) { fail Mistake { line: none, message: "the file is empty" } }
   years = read_years(reader.row, reader.line)
 
   var by_year = Map.of(years, year => (year, Map<Text, Value>())), missing = names
-  while reader.next() {
+  while next_filled_row(edit reader) {
     line = reader.line
     cells = reader.row.map(cell => cell.trim())
-    if cells.all(cell => cell.is_empty()) { continue }
-
     name = cells[0]
     if not names.has(name) {
       fail Mistake { line, message: "\"{name}\" isn't in any cause" }
@@ -60,6 +58,15 @@ fn read_rows(text: Str, names: Set<Text>) -> AssumptionSet {
   }
 
   AssumptionSet { by_year }
+}
+
+// A spreadsheet exports an empty row as a line of commas. Returns false if no other rows are left.
+fn next_filled_row(edit reader: csv.Reader) -> Bool {
+  while reader.next() {
+    if reader.row.any(cell => not cell.is_blank()) { return true }
+  }
+
+  false
 }
 
 // The header's first cell is only a label.

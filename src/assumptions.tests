@@ -10,6 +10,11 @@ test "values are paired by name and year, wherever they stand" {
     == [single("a", "2", "1/8"), single("b", "4", "6%")]
 }
 
+test "empty rows above the header are ignored too" {
+  text = "assumption,2027\na,1\nb,2\n"
+  expect parse(each("\n", ",\n", " \r\n,,\r\n") + text, two_causes()) == parse(text, two_causes())
+}
+
 fn mistake(text: Str) -> Text {
   _ = parse(text, two_causes()) catch Mistake(e) { return "{e.line else 0}: {e.message}" }
   "none"
@@ -17,6 +22,8 @@ fn mistake(text: Str) -> Text {
 
 test mistake {
   ""                      => "0: the file is empty"
+  ",\n,\n"                => "0: the file is empty"
+  ",\nname,FY27"          => "2: \"FY27\" isn't a year"
   "name;2027\na;1"        => "1: expected a header such as assumption,2027,2028"
   "name,FY27"             => "1: \"FY27\" isn't a year"
   "name,-1"               => "1: \"-1\" isn't a year"

@@ -61,6 +61,22 @@ test "an extreme names only the causes that it takes" {
   expect effects.lowest.after_causes == ["d"] and effects.highest.after_causes == ["b"]
 }
 
+test "of tied extremes, the one named has the fewest causes, even if their names come later" {
+  causes = ["a", "b", "c", "d"].map(name => single(name, "0", "1"))
+  expect averages("a * max(b * c, d)", causes).effects("a").highest.after_causes == ["d"]
+  expect averages("-a * max(b * c, d)", causes).effects("a").lowest.after_causes == ["d"]
+}
+
+test "an extreme is exact, even if no other figure has its denominator" {
+  // Each cause adds 0, 1/7 or 6/7, by its place in the order, which averages to 1/3.
+  causes = ["a", "b", "c"].map(name => single(name, "0", "1"))
+  text = "if(a + b + c = 3, 1, if(a + b + c = 2, 1 / 7, 0))"
+  rising = averages(text, causes)
+  falling = averages("-{text}", causes)
+  expect rising.exact(rising.effects("a").highest.amount) == "6/7"
+  expect falling.exact(falling.effects("a").lowest.amount) == "-6/7"
+}
+
 type Small = Int where -9 <= it <= 9
 
 fn plain_forecast(values: [Int; 4]) -> Int {
@@ -97,9 +113,9 @@ test "it agrees with applying four causes in each of their 24 orders" (
   }
 }
 
-// Each of a, b and c goes from 0 to 1.
+// Each of a, b, c and d goes from 0 to 1.
 fn undefined_mixture(text: Str) -> Text {
-  causes = ["a", "b", "c"].map(name => single(name, "0", "1"))
+  causes = ["a", "b", "c", "d"].map(name => single(name, "0", "1"))
   match Mixtures.average(forecast(text), 2030, causes, []) {
     :ok(:undefined(found)) => "{found.flaw.name} with new [{found.new_causes.join(" ")}]"
     :ok(:averaged(_)) => "none"
@@ -113,6 +129,7 @@ test undefined_mixture {
   "1 / (1 + a - b)"         => "division_by_zero with new [b]"
   "1 / (a + b + c - 2)"     => "division_by_zero with new [a b]"
   "1 / (a + b + 2 * c - 2)" => "division_by_zero with new [c]"
+  "1 / (b * c + a * d - 1)" => "division_by_zero with new [a d]"
   "(1 - c) ^ -1"            => "division_by_zero with new [c]"
   "4 ^ (b / 2)"             => "fractional_power with new [b]"
   "0 * (1 / a)"             => "division_by_zero with new []"
@@ -121,6 +138,15 @@ test undefined_mixture {
   "if(a = 0, 1 / a, 1)"     => "division_by_zero with new []"
   "if(a = 0, 1, 1 / a)"     => "none"
   "a ^ b"                   => "none"
+}
+
+test "whichever one mixture is undefined, it's found" {
+  names = ["a", "b", "c", "d"]
+  new_causes = names.filter(_ => each(false, true))
+  distance =
+    names.map(name => if new_causes.has(name) { "1 - {name}" } else { "{name}" }).join(" + ")
+  expect undefined_mixture("1 / ({distance})")
+    == "division_by_zero with new [{new_causes.join(" ")}]"
 }
 
 test "the first undefined formula is named, even if the forecast doesn't use it" {

@@ -16,7 +16,8 @@
 
 ## Rules that must always hold
 1. The contributions add exactly to the change in the forecast, and the printed column adds up too.
-2. A cause whose assumptions didn't change contributes zero.
+2. An unchanged assumption contributes zero: a cause whose assumptions didn't change gets zero, and
+   one unchanged assumption adds nothing to a revised cause.
 3. Reordering the causes changes nothing.
 4. A cause's contribution is its average effect over all the orders in which the causes could be
    applied.

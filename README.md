@@ -70,20 +70,37 @@ each year. A number is written as `1250`, `-0.5`, `2.5%` or `1/3`.
 
 ## What's proved, checked and tested
 **Checked on every run:** the contributions add exactly to the change in the forecast. It's proved
-that no explanation is made from figures that fail this check, and that none is adjusted to pass.
+that Python's figures are refused just when they fail this check or leave out a revised cause.
 
 **Proved:**
-- A cause whose assumptions have the same old and new values contributes zero.
-- Python is given the same causes in the same order, however they were ordered, so long as their
-  names differ.
-- No year is explained once Python reports an undefined mixture, and none is withheld otherwise.
+- No two causes of a model have the same name. Each gets its own assumptions' values for the year,
+  the old from the old set and the new from the new.
+- To explain a year, Python is asked once, with the formulas, the year and the causes that were
+  given. It gets the causes in the same order, however they were ordered.
+- An explanation's forecasts are Python's own. So are each revised cause's contribution, its lowest
+  and highest effects, and the causes that those come after.
+- A cause whose assumptions have the same old and new values contributes zero, and isn't flagged.
+  An unchanged assumption in a revised cause is never listed among its revisions.
+- A year is withheld just when Python reports an undefined mixture, and that mixture is the one
+  that the report is given to show.
 - Each forecast and contribution is rounded to the nearest, and with the rounding line they add up.
   That line is at most half a last digit for each other line.
-- A cause is flagged just when its lowest and highest effects, as Python reports them, are further
-  apart than the threshold.
+- Each cause has one row, with its own figure. It gets a star and a note just when its lowest and
+  highest effects are further apart than `--flag-above` allows.
+- The report on an explained or withheld year is made from what was found for that year, and is
+  passed on to be printed.
 
-**Only tested:** everything that Python does, which is evaluating the formulas, finding undefined
-mixtures, and finding each cause's average, lowest and highest effect. Those are compared with a
-plain version that tries every order. Reading the files, refusing two causes of one name and writing
-the report are only tested too, and so is that the whole output stays the same when the causes are
-reordered.
+The proofs say nothing of what Python works out. They start once the files are read, and end with a
+year's rows and notes, or its mixture, before those are laid out as text.
+
+**Only tested:**
+- All that Python does: evaluating the formulas, finding undefined mixtures, and finding each
+  cause's average, lowest and highest effect. Whole `--exact` reports are compared with a plain
+  version that tries every order (src/plain_report.tests). That's done on generated budgets of up to
+  five causes, with grouped assumptions, fractions and formulas that use other formulas.
+- That an unchanged assumption adds nothing to a revised cause. On such budgets, it gives the same
+  figures in any cause as a constant in its place does.
+- That the whole output stays the same when the causes are reordered.
+- Reading the files, and the loop that goes through the years, hands each its sets and formulas, and
+  chooses the exit code.
+- The report's wording and layout, the order of its rows, and the figures in its headings and notes.

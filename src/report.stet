@@ -36,6 +36,7 @@ pub fn explained(year: Int, exact: Explanation, notation: Notation, flag_above: 
     }
   }
 
+  // The report ends with those rows and notes. How they're laid out is only tested.
   claim any lay_out(_, _, _, _) returned text { result.ends_with(text) }
 
   figures = Column.of(exact, notation.scale())

@@ -53,3 +53,8 @@ test "a damaged model is read or refused, and never panics" (position: u16, inse
   if inserted is some(char) { chars[at] = char } else { chars.truncate(at) }
   expect not mistake(chars.map(char => "{char}").join("")).is_empty()
 }
+
+test "a comment can't hide what an editor shows as the next line" {
+  expect mistake("cause A: a, b\nforecast = a  # rent\r  + b\n")
+    == "2:21: a line has to end with LF or CR LF"
+}

@@ -1,7 +1,7 @@
 // These tests run the real main, and the real Python, on a simulated machine.
 import big { Integer }
 import random
-import server/scenarios { CommandResult, run_command, start_command, write_file }
+import server/scenarios { CommandResult, read_file, run_command, start_command, write_file }
 import ./budgets { Budget, Definition, Input }
 import ./mixtures { Averages, Mixtures }
 import ./plain_report
@@ -115,6 +115,55 @@ test "bad input is refused before anything is printed" with scenarios {
     write_file("x", "assumption,2030\nfunds,1\nopen,1\nclosed,0")
     expect run_command("model old x") == refusal("old and x have no year in common")
     expect run_command("model old new --decimals -1").exit_code == 2
+  })
+}
+
+// Everything that Unicode counts as the end of a line. Editors differ on all but the first two.
+const line_ends: List<Text> = [
+  "\n",
+  "\r\n",
+  "\r",
+  "\u{b}",
+  "\u{c}",
+  "\u{85}",
+  "\u{2028}",
+  "\u{2029}",
+]
+
+test "however a line of a file ends, the report is the same or the file is refused" with scenarios {
+  model = """
+    # Places
+    cause Funding: funds  # in dollars
+    cause Places: open,  # at the year's start
+      closed
+    forecast = funds  # for each place
+      / open  # less those that closed
+      - closed
+    # The end
+
+    """
+
+  with_files(() => {
+    write_file("model", model)
+    expected = run_command("model old new")
+    expect expected.exit_code == 0
+    for file in ["model", "old", "new"] {
+      text = read_file(file) else panic("it was written")
+      for changed in 0..text.lines().size {
+        for kind, line_end in line_ends {
+          var edited = ""
+          for at, line in text.lines() {
+            edited.add("{line}{if at == changed { line_end } else { "\n" }}")
+          }
+
+          write_file(file, edited)
+          run = run_command("model old new")
+          expect run == expected or (kind >= 2 and run.exit_code == 2 and run.stdout == "")
+        }
+      }
+
+      write_file(file, text)
+    }
   })
 }
 

@@ -41,5 +41,7 @@
 - An assumption's or a formula's name is ASCII letters, digits and `_`, starts with a letter, and
   isn't `year` or `cause`. A cause's name is any text without `:`, `#` or a control character, and
   two can't differ only in case.
+- A line ends with LF or CR LF. A model is refused if a line goes on after a lone CR, or after
+  another character that an editor may show as a line break.
 - A formula can nest 500 levels deep. `--decimals` goes up to 255, and `--exact` overrides it.
 - A year with 16 or more revised causes gets a warning on standard error, and is still worked out.

@@ -16,6 +16,8 @@ pub type Model { pub readonly groups: List<Group>, pub readonly formulas: List<F
 
 pub fn parse(text: Str) -> Model {
   var input = scan.new(text.trim_prefix("\u{feff}"), scan.Comments { line: "#" })
+  check_line_ends(input)
+
   var model = Model { groups: [], formulas: [] }, known: Set<Text> = Set.of(["year"])
   while input.skip_to_token() is not none {
     if input.eat_keyword("cause", name_characters) {
@@ -39,6 +41,24 @@ pub fn parse(text: Str) -> Model {
 }
 
 pub fn Model.assumptions(self) -> List<Text> { @groups.flat_map(group => group.assumptions) }
+
+// Only an LF ends a comment, but an editor may start a new line at any of these too. What followed
+// would then look like part of a formula, and be ignored.
+fn is_other_line_end(char: Char) -> Bool {
+  char is '\r' | '\u{b}' | '\u{c}' | '\u{85}' | '\u{2028}' | '\u{2029}'
+}
+
+fn check_line_ends(take input: Scanner) {
+  while not input.is_at_end() {
+    _ = input.eat_chars_while(char => char != '\n' and not is_other_line_end(char))
+    end = input.offset()
+    if not unicode.trim(input.eat_until('\n')).is_empty() {
+      fail input.error_at(end, "a line has to end with LF or CR LF")
+    }
+
+    _ = input.eat("\n")
+  }
+}
 
 const ends_cause_name = ascii_set(":#\r\n")
 

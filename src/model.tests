@@ -58,3 +58,7 @@ test "a comment can't hide what an editor shows as the next line" {
   expect mistake("cause A: a, b\nforecast = a  # rent\r  + b\n")
     == "2:21: a line has to end with LF or CR LF"
 }
+
+test "a stray line end is let be if nothing follows it on its line" {
+  expect mistake("forecast = 1  # one" + each("\r", "\r\r\n", "\n\u{c}\n", "\u{2028} \n")) == "none"
+}

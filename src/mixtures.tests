@@ -1,3 +1,4 @@
+import ./formula { Comparison }
 import ./fraction { Fraction }
 import ./plain_report { orders_of }
 import ./samples { forecast, single }
@@ -47,6 +48,22 @@ test compared {
   "<>" => "121"
   ">=" => "211"
   ">"  => "221"
+}
+
+data Choice { comparison: Comparison, left: Neighbor }
+type Neighbor = Int where 2 <= it <= 4
+
+// No cause gives `d` a value, so Python fails if it so much as looks at a branch that has it.
+test "a branch that isn't chosen is never worked out" (choices: [Choice; 3]) {
+  var text = "a"
+  for choice in choices {
+    symbol = choice.comparison.symbol
+    is_so = symbol.contains(["<", "=", ">"][choice.left - 2])
+    branches = if is_so { "{text}, 1 + d" } else { "if(d = 0, d, d), {text}" }
+    text = "1 + if({choice.left} {symbol} a, {branches}) * 2"
+  }
+
+  expect evaluated(text) == "31"
 }
 
 test "two causes share their interaction equally" {

@@ -32,7 +32,7 @@
 - Of several undefined mixtures, the one shown has the fewest new causes, and ties go by name. The
   formula named is the first that's undefined in it. A flag's note picks among ties the same way.
 - A formula that the forecast doesn't use can still withhold a year. The branch that an `if` doesn't
-  choose can't.
+  choose can't, since it isn't worked out.
 - `-2^2` is -4, `2^3^2` is 512 and `0^0` is 1. Zero to a negative power divides by zero.
 - Values are compared as numbers, so a change from `0.5` to `50%` isn't a revision.
 - Both sets need a number for each assumption in each of their years, and no other rows. A blank

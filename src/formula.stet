@@ -18,8 +18,9 @@ pub table Comparison | symbol: Str {
 pub type Step =
   | number(Fraction)
   | load(Text)
-  | apply(Operator)     // Replaces the top two values by one.
-  | choose(Comparison)  // Replaces the top four, a b c d, by c if a and b compare so, or else by d.
+  | apply(Operator)                // Replaces the top two values by one.
+  | skip(Size)                     // Passes over this many steps.
+  | skip_unless(Comparison, Size)  // Takes the top two values, and skips unless they compare so.
 
 pub data Formula { name: Text, steps: List<Step> }
 
@@ -128,18 +129,19 @@ fn read_extreme(edit input: Scanner, known: Set<Text>, operator: Operator) -> Li
   }
 }
 
-// Reads the arguments of if(a < b, c, d).
+// Reads the arguments of if(a < b, c, d). Only the branch that's chosen is run.
 fn read_choice(edit input: Scanner, known: Set<Text>) -> List<Step> {
   var steps = read_sum(edit input, known)
   comparison = read_comparison(edit input)
   steps.append(read_sum(edit input, known))
-  for _ in 0..2 {
-    input.expect_token(",")
-    steps.append(read_sum(edit input, known))
-  }
+  input.expect_token(",")
+  var if_so = read_sum(edit input, known)
+  input.expect_token(",")
+  if_not = read_sum(edit input, known)
 
-  steps.push(:choose(comparison))
-  steps
+  if_so.push(:skip(if_not.size))
+  steps.push(:skip_unless(comparison, if_so.size))
+  steps + if_so + if_not
 }
 
 fn read_comparison(edit input: Scanner) -> Comparison {

@@ -9,7 +9,8 @@ fn postfix(text: Str) -> Text {
     :number(number) => "{number}"
     :load(name) => "{name}"
     :apply(operator) => "{operator.name}"
-    :choose(comparison) => "if_{comparison.name}"
+    :skip(count) => "skip_{count}"
+    :skip_unless(comparison, count) => "skip_{count}_unless_{comparison.name}"
   })
 
   words.join(" ")
@@ -23,8 +24,8 @@ test postfix {
   "-a ^ 2"               => "a 2 power -1 multiply"
   "a ^ b ^ -2"           => "a b 2 -1 multiply power power"
   "min(a, max(b, 0), 1)" => "a b 0 greatest least 1 least"
-  "if(a + 1 <= b, 2, 3)" => "a 1 add b 2 3 if_at_most"
-  "if(a <> b, 2, 3)"     => "a b 2 3 if_differs"
+  "if(a + 1 <= b, 2, 3)" => "a 1 add b skip_2_unless_at_most 2 skip_1 3"
+  "if(a <> b, 2, 3)"     => "a b skip_2_unless_differs 2 skip_1 3"
   "a +"                  => "4: expected a number, a name or ("
   "a ** 2"               => "4: expected a number, a name or ("
   "a * 1.2.3"            => "5: 1.2.3 isn't a number"

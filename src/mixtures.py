@@ -57,32 +57,27 @@ def new_values(cause):
     return {each.name: exact(each.new_value.number) for each in cause.assumptions}
 
 
-def apply(operation, left, right):
-    if isinstance(left, Flaw):
-        return left
-    return right if isinstance(right, Flaw) else operation(left, right)
-
-
-def choose(comparison, left, right, if_so, if_not):
-    holds = apply(comparison, left, right)
-    if isinstance(holds, Flaw):
-        return holds
-    return if_so if holds else if_not
-
-
 def evaluate(formula, values):
-    """Returns a Fraction or a Flaw. A Flaw is a value so that `if` can drop one it doesn't choose."""
-    stack = []
-    for step in formula.steps:
-        match step:
+    """Returns a Fraction, or the first Flaw that it meets."""
+    stack, at = [], 0
+    while at < len(formula.steps):
+        match formula.steps[at]:
             case Step.load(name):
                 stack.append(values[name])
             case Step.apply(operation):
-                stack[-2:] = [apply(OPERATORS[operation], *stack[-2:])]
+                result = OPERATORS[operation](*stack[-2:])
+                if isinstance(result, Flaw):
+                    return result
+                stack[-2:] = [result]
             case Step.number(number):
                 stack.append(exact(number))
-            case Step.choose(comparison):
-                stack[-4:] = [choose(COMPARISONS[comparison], *stack[-4:])]
+            case Step.skip(count):
+                at += count
+            case Step.skip_unless(comparison, count):
+                right, left = stack.pop(), stack.pop()
+                if not COMPARISONS[comparison](left, right):
+                    at += count
+        at += 1
     [result] = stack
     return result
 

@@ -14,8 +14,8 @@ grep -q 'missing.csv: no such file or folder' err
 "$PROGRAM" --help | grep -q usage
 
 # A power that's too large for any machine is harmless in a branch that isn't chosen.
-printf 'cause Term: term\nforecast = if(term <= 40, 2 ^ term, 0)\n' > model
+printf 'cause Term: term\nforecast = if(term <= 40, 3 ^ term, 0)\n' > model
 printf 'assumption,2027\nterm,3\n' > old
 printf 'assumption,2027\nterm,999999999999\n' > new
-STET_FOREIGN_MB=200 "$PROGRAM" model old new > out
-grep -q '2027: the forecast fell by 8.00' out
+(ulimit -t 5; "$PROGRAM" model old new > out)
+grep -q '2027: the forecast fell by 27.00' out

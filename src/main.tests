@@ -1,9 +1,10 @@
 // These tests run the real main, and the real Python, on a simulated machine.
 import big { Integer }
 import random
+import sim
 import server/scenarios { CommandResult, read_file, run_command, start_command, write_file }
 import ./budgets { Budget, Definition, Input }
-import ./mixtures { Averages, Mixtures }
+import ./mixtures { Averages, Mixtures, Undefined }
 import ./plain_report
 
 fn with_files(scene: fn()) {
@@ -183,6 +184,38 @@ test "the report stops at a year that has no sound answer from Python" with scen
       stderr: "forecast-moved: stopped at 2027: Python didn't answer\n",
     }
   })
+}
+
+// Withholds each year before `fatal_year`. Then it panics, as a call to Python does if Python
+// raises an exception or its process is lost.
+type DyingPython { fatal_year: Int }
+
+DyingPython is Mixtures {
+  fn average(
+    self,
+    _formulas: [Formula],
+    year: Int,
+    _revised: [Cause],
+    _unchanged: [Cause],
+  ) -> Mixtures.average {
+    if year == @fatal_year { panic("Python died") }
+    :ok(:undefined(Undefined { new_causes: [], formula: "forecast", flaw: :division_by_zero }))
+  }
+}
+
+test "whichever year Python dies in, the report stops there and says so" with scenarios {
+  sim.allow_panics(1)
+  years = [2027, 2028, 2029]
+  finished = each(0..years.size)
+  with Mixtures = DyingPython { fatal_year: years[finished] } {
+    with_files(() => {
+      write_file("model", "cause A: a\nforecast = 1 / a")
+      for file in ["old", "new"] { write_file(file, "assumption,2027,2028,2029\na,0,0,0") }
+      run = run_command("model old new")
+      expect run.exit_code == 3 and run.stdout.count("withheld") == finished
+      expect run.stderr.contains("forecast-moved: stopped at {years[finished]}: ")
+    })
+  }
 }
 
 test "a reader that goes away ends the tool with 141" with scenarios {

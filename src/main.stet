@@ -4,6 +4,7 @@
 import cli
 import io
 import system
+import tasks
 import ./assumptions { AssumptionSet }
 import ./cause { Cause }
 import ./explanation { Explanation }
@@ -46,6 +47,10 @@ table Exit   | code: u8 {
 type Failure { exit: Exit, message: Text }
 
 fn bad_input(message: Str) -> Failure { Failure { exit: :bad_input, message } }
+
+fn stopped_at(year: Int, problem: Str) -> Failure {
+  Failure { exit: :incomplete, message: "stopped at {year}: {problem}" }
+}
 
 fn read_text(file: cli.File) -> Text {
   io.read_text(file.path()) catch e { fail bad_input("{e.unquoted()}") }
@@ -116,7 +121,7 @@ fn print_year(formulas: [Formula], year: Int, causes: [Cause], options: Options)
       NoAnswer(_) => "Python didn't answer"
     }
 
-    fail Failure { exit: :incomplete, message: "stopped at {year}: {problem}" }
+    fail stopped_at(year, problem)
   }
 
   match finding {
@@ -149,7 +154,15 @@ fn run(options: Options) -> Exit {
 
     causes = assumptions.causes_in(year, model, old_set, new_set)
     warn_if_slow(year, causes)
-    if print_year(model.formulas, year, causes, options) is :withheld { exit = :withheld }
+
+    // If Python runs out of memory or is killed, the call to it panics.
+    outcome = tasks.isolated(
+      () => print_year(model.formulas, year, causes, options)
+    ) catch tasks.StopReport(_) {
+      fail stopped_at(year, "the calculation crashed, perhaps for lack of memory")
+    }
+
+    if outcome is :withheld { exit = :withheld }
   }
 
   exit

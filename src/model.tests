@@ -62,3 +62,9 @@ test "a comment can't hide what an editor shows as the next line" {
 test "a stray line end is let be if nothing follows it on its line" {
   expect mistake("forecast = 1  # one" + each("\r", "\r\r\n", "\n\u{c}\n", "\u{2028} \n")) == "none"
 }
+
+test "a cause's name can't pass for a flag or for the rounding line" {
+  expect mistake("cause * B: b") == "1:6: a cause's name can't start with *, which marks a flag"
+  expect mistake("cause (Rounding): b")
+    == "1:6: the name (rounding) is taken by a line of the report"
+}

@@ -58,3 +58,8 @@ test "a withheld year shows the mixture, and no figures" {
 
     """
 }
+
+test "a name with `and` in it isn't read as two causes" {
+  causes = [single("a", "0", "1"), group("Pay and perks", [single("b", "0", "1")])]
+  expect report("a * b", causes).contains("+1.00  if applied after \"Pay and perks\"\n")
+}

@@ -1,3 +1,4 @@
+import ./model
 import ./samples { forecast, single }
 
 fn report(text: Str, causes: [Cause]) -> Text {
@@ -62,4 +63,30 @@ test "a withheld year shows the mixture, and no figures" {
 test "a name with `and` in it isn't read as two causes" {
   causes = [single("a", "0", "1"), group("Pay and perks", [single("b", "0", "1")])]
   expect report("a * b", causes).contains("+1.00  if applied after \"Pay and perks\"\n")
+}
+
+// Every name of up to three of these words.
+fn names_from(words: [Text]) -> List<Text> {
+  pairs = words.flat_map(first => words.map(second => "{first} {second}"))
+  words + pairs + pairs.flat_map(pair => words.map(last => "{pair} {last}"))
+}
+
+test "no name that a model accepts makes a steady cause look flagged, or look like rounding" {
+  name = each(names_from(["B", "*", "*B", "(rounding)", "\u{a0}"]))
+  parsed = model.parse("cause {name}: a\nforecast = a") catch _ {
+    expect not name.starts_with("B")
+    return
+  }
+
+  row = report("a", [group(parsed.groups[0].cause, [single("a", "0", "1")])]).lines()[2].trim()
+  expect not row.starts_with("*") and not row.starts_with("(rounding)  ")
+}
+
+test "a note never reads the same for two different lists of causes" {
+  names = names_from(["a", "and", "\"a", "a\"", "\""])
+  lists = names.map(name => copy [name][..])
+    + names.flat_map(first => names.map(second => copy [first, second][..]))
+  amount = Integer.from_int(0)
+  notes = lists.map(after_causes => place_in_order(Effect { amount, after_causes }))
+  expect Set.of(notes).size == lists.size
 }

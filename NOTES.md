@@ -40,7 +40,8 @@
   no year. The header's first cell is ignored, as are empty rows.
 - An assumption's or a formula's name is ASCII letters, digits and `_`, starts with a letter, and
   isn't `year` or `cause`. A cause's name is any text without `:`, `#` or a control character, and
-  two can't differ only in case.
+  two can't differ only in case. It can't start with `*` or be `(rounding)`, which the report uses.
+- After "if applied after", a name that has the word `and` or a `"` is quoted, as in a CSV file.
 - A line ends with LF or CR LF. A model is refused if a line goes on after a lone CR, or after
   another character that an editor may show as a line break.
 - A formula can nest 500 levels deep. `--decimals` goes up to 255, and `--exact` overrides it.

@@ -77,6 +77,14 @@ fn read_cause_name(edit input: Scanner, earlier: [Group]) -> Text {
     fail input.error_at(start, "a cause's name can't have a control character")
   }
 
+  if name.starts_with("*") {
+    fail input.error_at(start, "a cause's name can't start with *, which marks a flag")
+  }
+
+  if unicode.name_key(name) == "(rounding)" {
+    fail input.error_at(start, "the name (rounding) is taken by a line of the report")
+  }
+
   if earlier.any(group => unicode.name_key(group.cause) == unicode.name_key(name)) {
     fail input.error_at(start, "there's already a cause named {name}")
   }

@@ -95,7 +95,13 @@ fn flag_note(contribution: Contribution, denominator: Positive, notation: Notati
 
 fn place_in_order(effect: Effect) -> Text {
   if effect.after_causes.is_empty() { return "if applied first" }
-  "if applied after {effect.after_causes.join(" and ")}"
+  "if applied after {effect.after_causes.map(name => as_list_item(name)).join(" and ")}"
+}
+
+// Quotes a name that would otherwise read as two causes, or as part of a quoted one.
+fn as_list_item(name: Str) -> Text {
+  if not name.words().has("and") and not name.has('"') { return name }
+  "\"{name.replace("\"", "\"\"")}\""
 }
 
 // The change is the one between the printed forecasts, so that the column adds up to it.

@@ -105,6 +105,16 @@ fn print_year(formulas: [Formula], year: Int, causes: [Cause], options: Options)
       and finding == :withheld(mixture)
   }
 
+  // An explanation is rounded to the user's number of places. With --exact, it's at the figures'
+  // own scale, where `column.round` changes nothing.
+  claim before report.explained(_, exact, notation, _) {
+    if options.exact {
+      notation is :fractions(_) and notation.scale() == exact.denominator
+    } else {
+      notation == :decimals(options.decimals)
+    }
+  }
+
   // That report is printed, and nothing else is.
   claim print.calls.size <= 1
   claim if succeeds {

@@ -36,6 +36,9 @@ pub fn explained(year: Int, exact: Explanation, notation: Notation, flag_above: 
     }
   }
 
+  // The figures are written in the steps that they were rounded to.
+  claim before lay_out(_, _, _, written_in) { written_in == notation }
+
   // The report ends with those rows and notes. How they're laid out is only tested.
   claim any lay_out(_, _, _, _) returned text { result.ends_with(text) }
 

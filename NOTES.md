@@ -44,7 +44,8 @@
 - After "if applied after", a name that has the word `and` or a `"` is quoted, as in a CSV file.
 - A line ends with LF or CR LF. A model is refused if a line goes on after a lone CR, or after
   another character that an editor may show as a line break.
-- A formula can nest 500 levels deep. `--decimals` goes up to 255, and `--exact` overrides it.
+- A formula can nest 500 levels deep, counting itself as the first.
+- `--decimals` goes up to 255, and `--exact` overrides it.
 - A year with 16 or more revised causes gets a warning on standard error, and is still worked out.
 - If Python crashes or runs out of memory, the years already printed stand, and no later one is
   tried. The crash's details go to standard error, and then a line that names the year.

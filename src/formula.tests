@@ -39,3 +39,8 @@ test postfix {
 test "endless nesting is refused" {
   expect postfix(each("(", "-", "a^", "min(").repeat(100_000)).ends_with("nested too deeply")
 }
+
+test "a formula has up to 500 levels, of which it's the first" {
+  expect postfix("(".repeat(499) + "a" + ")".repeat(499)) == "a"
+  expect postfix("(".repeat(500) + "a" + ")".repeat(500)).ends_with("nested too deeply")
+}

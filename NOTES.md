@@ -12,7 +12,19 @@
 - **Can a formula use an earlier year's result?** It can't, so that each year is explained or
   withheld on its own. Growth is given as a level for each year, or as a power of `year`.
 - **Should the work have a limit?** SPEC.md gives none, so there's none. Dozens of revised causes,
-  or a power such as `2 ^ 10 ^ 30`, run until they're interrupted or memory runs out.
+  or a power such as `2 ^ 10 ^ 30`, run until they're interrupted or memory runs out. A dozen causes
+  that all feed a divisor can take a minute a year, with no warning. A limit would end those runs,
+  but would also refuse some that could have finished.
+- **Is a mixture made of whole causes?** It is: a cause's assumptions are all old or all new. So a
+  formula that's undefined only when one cause is half revised doesn't withhold the year. Mixing
+  single assumptions would withhold more years, for mixtures that no figure uses.
+- **Is a root undefined?** Any power that isn't whole withholds the year, even `4 ^ 0.5`, since most
+  roots aren't fractions. So a half year's growth, `(1 + r) ^ 0.5`, has to be given as an assumption.
+  The alternative is to approximate roots, and then the figures wouldn't be exact.
+- **Should a tiny cause be flagged?** The flag goes by the exact figures, so a cause can be starred
+  though its effects all print as 0.00. The alternative is to flag only a range that shows.
+- **What does `1/3%` mean?** In a set it's one number, a third of a percent. In a formula `/`
+  divides, so it's 1 divided by 3%, as in a spreadsheet. A set could refuse it instead.
 
 ## Rules that must always hold
 1. The contributions add exactly to the change in the forecast, and the printed column adds up too.
@@ -41,6 +53,7 @@
 - An assumption's or a formula's name is ASCII letters, digits and `_`, starts with a letter, and
   isn't `year` or `cause`. A cause's name is any text without `:`, `#` or a control character, and
   two can't differ only in case. It can't start with `*` or be `(rounding)`, which the report uses.
+  Two names that only look alike, such as with an extra space inside, are two causes.
 - After "if applied after", a name that has the word `and` or a `"` is quoted, as in a CSV file.
 - A line ends with LF or CR LF. A model is refused if a line goes on after a lone CR, or after
   another character that an editor may show as a line break.

@@ -38,8 +38,10 @@ If a mixture divides by zero, or raises a number to a power that isn't whole, th
 mixture in place of an explanation. The exit code is then 1. It's 2 for bad input, and 3 if the
 report couldn't be finished.
 
-Each revised cause doubles the work. For a short formula, a year with 12 takes under a second, and
-one with 18 about half a minute.
+Each revised cause at least doubles the work. For a short product, a year with 12 takes under a
+second, and one with 18 about half a minute. If the causes all feed a divisor, the exact fractions
+grow too, and each cause can make it four times slower. Discounting over 30 years at such a rate
+takes a few seconds with 10 causes, and a minute with 12.
 
 ## The files
 **The model** puts each assumption in one cause, and then gives the formulas. The one named
@@ -104,5 +106,5 @@ year's rows and notes, or its mixture, before those are laid out as text.
   figures in any cause as a constant in its place does.
 - That the whole output stays the same when the causes are reordered.
 - Reading the files, and the loop that goes through the years, hands each its sets and formulas, and
-  chooses the exit code.
+  chooses the exit code. That includes stopping with code 3 if Python crashes.
 - The report's wording and layout, the order of its rows, and the figures in its headings and notes.

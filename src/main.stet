@@ -75,7 +75,8 @@ fn print(text: Str) {
   }
 }
 
-// Each revised cause doubles the work, and from about here a year takes more than a few seconds.
+// Each revised cause at least doubles the work, and from about here even a short formula takes more
+// than a few seconds a year.
 const many_causes = 16
 
 fn warn_if_slow(year: Int, causes: [Cause]) {

@@ -87,8 +87,8 @@ that Python's figures are refused just when they fail this check or leave out a 
   that the report is given to show.
 - Each forecast and contribution is rounded to the nearest, and with the rounding line they add up.
   That line is at most half a last digit for each other line.
-- The report is asked for at the places that `--decimals` gives, and with `--exact` nothing is
-  rounded. Turning a number of places into a power of ten is only tested.
+- The report is asked for at the places that `--decimals` gives, and with `--exact` no forecast or
+  contribution is rounded. Turning a number of places into a power of ten is only tested.
 - Each cause has one row, with its own figure. It gets a star and a note just when its lowest and
   highest effects are further apart than `--flag-above` allows.
 - The report on an explained or withheld year is made from what was found for that year, and is

@@ -1,48 +1,52 @@
 # Notes
 
 ## Open questions
-- **When does an effect depend "heavily" on the others?** SPEC.md gives no measure. A cause is
-  flagged when the gap between its lowest and highest effect, over all orders, is more than half the
-  size of its contribution. `--flag-above` changes that share.
-- **How do rounded figures "add exactly"?** Each figure is rounded to the nearest, and what that
-  leaves over is printed on a line of its own. Nudging a cause's figure instead would favor one of
-  two equal causes. `--exact` prints the fractions, which need no such line.
-- **What if the two sets cover different years,** as when the budget window has moved? The years
-  that both cover are explained, and the others are named as not compared.
-- **Can a formula use an earlier year's result?** It can't, so that each year is explained or
-  withheld on its own. Growth is given as a level for each year, or as a power of `year`.
-- **Should the work have a limit?** SPEC.md gives none, so there's none. Dozens of revised causes,
-  or a power such as `2 ^ 10 ^ 30`, run until they're interrupted or memory runs out. A dozen causes
-  that all feed a divisor can take a minute a year, with no warning. A limit would end those runs,
-  but would also refuse some that could have finished.
-- **Is a mixture made of whole causes?** It is: a cause's assumptions are all old or all new. So a
-  formula that's undefined only when one cause is half revised doesn't withhold the year. Mixing
-  single assumptions would withhold more years, for mixtures that no figure uses.
-- **Is a root undefined?** Any power that isn't whole withholds the year, even `4 ^ 0.5`, since most
-  roots aren't fractions. So a half year's growth, `(1 + r) ^ 0.5`, has to be given as an assumption.
-  The alternative is to approximate roots, and then the figures wouldn't be exact.
-- **Should a tiny cause be flagged?** The flag goes by the exact figures, so a cause can be starred
-  though its effects all print as 0.00. The alternative is to flag only a range that shows.
-- **What does `1/3%` mean?** In a set it's one number, a third of a percent. In a formula `/`
-  divides, so it's 1 divided by 3%, as in a spreadsheet. A set could refuse it instead.
+None.
 
 ## Rules that must always hold
 1. The contributions add exactly to the change in the forecast, and the printed column adds up too.
-2. An unchanged assumption contributes zero: a cause whose assumptions didn't change gets zero, and
-   one unchanged assumption adds nothing to a revised cause.
+2. An assumption that's unchanged in a year and in all before it contributes zero: a cause that has
+   only those gets zero, and one of them adds nothing to a revised cause. For an assumption that
+   isn't carried, only that year counts.
 3. Reordering the causes changes nothing.
 4. A cause's contribution is its average effect over all the orders in which the causes could be
    applied.
-5. If any mixture makes a formula undefined, that year's explanation is withheld and the mixture is
-   shown.
+5. A year is withheld just when one of its own formulas is undefined in some mixture, and that
+   mixture is shown. Whatever reads an undefined value is undefined too, even through `previous`.
 6. A cause whose effect depends heavily on the others is flagged.
+7. An explained year's figures are those that come of writing the earlier years out in full, with
+   each assumption's values for all those years in its one cause.
+8. Revising a later year never changes an earlier year's explanation.
 
 ## Other rules
+- A mixture is made of whole causes: a cause's assumptions are all old or all new, in every year. So
+  a formula that's undefined only when one cause is half revised doesn't withhold the year.
+- `previous(NAME, FIRST)` is NAME's value in the year before, in the same mixture. NAME is any
+  assumption or formula, wherever it's defined. Anything else there, even `year` or `(a)`, is
+  refused and named. FIRST is worked out only in the first year. `previous` can still be a name.
+- If a model has a `previous` anywhere, both sets have to begin in the same year and skip none, even
+  past the end of the shorter one. Each set that breaks this is named, with the earliest year that
+  it lacks.
+- The years that both sets cover are explained, and the others are named as not compared.
+- An assumption is carried if it's the NAME of some `previous`, or if a formula that's such a NAME
+  mentions it, directly or through other formulas. A mention in a FIRST or in either branch of an
+  `if` counts.
+- A carried assumption's earlier revisions are listed in order, on a line after its own for this
+  year. Its cause then counts as revised, even if its figure is zero, and so it's "old" or "new" in
+  a withheld year's mixture. Other assumptions' earlier revisions aren't mentioned.
+- A withheld year's mixture is shown with that year's values. If the first trouble that its first
+  undefined formula meets began in an earlier year, the formula and year where it began are named.
+- A flag goes by the exact figures, so a cause can be starred though its effects all print as 0.00.
+- Each figure is rounded to the nearest, and what that leaves over has a line of its own.
+- The work has no limit. Dozens of revised causes, or a power such as `2 ^ 10 ^ 30`, run until
+  they're interrupted or memory runs out.
+- Any power that isn't whole is undefined, even `4 ^ 0.5`.
+- In a set, `1/3%` is a third of a percent. In a formula, it's 1 divided by 3%.
 - The heading's change is the difference of the two printed forecasts, so it can be one last digit
   away from the exact change. A half rounds away from zero.
 - Causes are listed by the size of their contribution, largest first, and ties by name.
 - Of several undefined mixtures, the one shown has the fewest new causes, and ties go by name. The
-  formula named is the first that's undefined in it. A flag's note picks among ties the same way.
+  trouble named is that of its first undefined formula. A flag's note picks among ties the same way.
 - A formula that the forecast doesn't use can still withhold a year. The branch that an `if` doesn't
   choose can't, since it isn't worked out.
 - `-2^2` is -4, `2^3^2` is 512 and `0^0` is 1. Zero to a negative power divides by zero.

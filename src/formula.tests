@@ -1,9 +1,7 @@
 // Returns the steps as words, or else the mistake and its column.
 fn postfix(text: Str) -> Text {
-  var input = scan.new(text)
-  steps = read_expression(edit input, Set.of(["a", "b", "c_2"])) catch e {
-    return "{e.column}: {e.message}"
-  }
+  var input = scan.new(text), scope = Scope { known: Set.of(["a", "b", "c_2"]) }
+  steps = read_expression(edit input, edit scope) catch e { return "{e.column}: {e.message}" }
 
   words = steps.map(step => match step {
     :number(number) => "{number}"
@@ -11,6 +9,7 @@ fn postfix(text: Str) -> Text {
     :apply(operator) => "{operator.name}"
     :skip(count) => "skip_{count}"
     :skip_unless(comparison, count) => "skip_{count}_unless_{comparison.name}"
+    :previous(name, count) => "previous_{name}_skip_{count}"
   })
 
   words.join(" ")
@@ -30,14 +29,20 @@ test postfix {
   "a ** 2"               => "4: expected a number, a name or ("
   "a * 1.2.3"            => "5: 1.2.3 isn't a number"
   "a + d"                => "5: d isn't an assumption or a formula above this one"
-  "exec(a)"              => "1: exec isn't a function: there are min, max and if"
+  "exec(a)"              => "1: exec isn't a function: there are min, max, if and previous"
   "if(a, 1, 2)"          => "5: expected one of < <= = <> >= >"
   "min(a)"               => "6: expected `,`"
   "(a"                   => "3: expected `)`"
 }
 
+test "previous is followed by the steps for the first year" {
+  expect postfix("2 * previous(later, a + 1)") == "2 previous_later_skip_3 a 1 add multiply"
+  expect postfix("previous(a, previous(b, 0))") == "previous_a_skip_2 previous_b_skip_1 0"
+}
+
 test "endless nesting is refused" {
-  expect postfix(each("(", "-", "a^", "min(").repeat(100_000)).ends_with("nested too deeply")
+  expect postfix(each("(", "-", "a^", "min(", "previous(a,").repeat(100_000))
+    .ends_with("nested too deeply")
 }
 
 test "a formula has up to 500 levels, of which it's the first" {

@@ -5,11 +5,12 @@
 //     forecast = households * (rent + fee)
 import scan { Scanner }
 import unicode
-import ./formula { Formula, name_characters }
+import ./formula { Formula, Scope, name_characters }
 
 pub data Group { cause: Text, assumptions: List<Text> }
 
-// Each formula uses only `year`, the assumptions and the formulas before it. One is `forecast`.
+// Each formula uses only `year`, the assumptions and the formulas before it, though it can look
+// back at any assumption or formula. One is `forecast`.
 pub type Model { pub readonly groups: List<Group>, pub readonly formulas: List<Formula> }
   // Causes are put in order by name, and Python's answers are looked up by it.
   claim @groups.all_distinct(group => group.cause)
@@ -18,19 +19,27 @@ pub fn parse(text: Str) -> Model {
   var input = scan.new(text.trim_prefix("\u{feff}"), scan.Comments { line: "#" })
   check_line_ends(input)
 
-  var model = Model { groups: [], formulas: [] }, known: Set<Text> = Set.of(["year"])
+  var model = Model { groups: [], formulas: [] }, scope = Scope { known: Set.of(["year"]) }
   while input.skip_to_token() is not none {
     if input.eat_keyword("cause", name_characters) {
       cause = read_cause_name(edit input, model.groups)
-      model.groups.push(Group { cause, assumptions: read_assumptions(edit input, edit known) })
+      model.groups.push(Group {
+        cause,
+        assumptions: read_assumptions(edit input, edit scope.known),
+      })
+
       expect_line_break(edit input, "a comma")
     } else {
-      name = read_new_name(edit input, known)
+      name = read_new_name(edit input, scope.known)
       input.expect_token("=")
-      model.formulas.push(Formula { name, steps: formula.read_expression(edit input, known) })
-      known.add(name)
+      model.formulas.push(Formula { name, steps: formula.read_expression(edit input, edit scope) })
+      scope.known.add(name)
       expect_line_break(edit input, "an operator")
     }
+  }
+
+  for each in scope.look_backs {
+    if each.name == "year" or not scope.known.has(each.name) { fail each.refusal(input) }
   }
 
   if not model.formulas.any(each => each.name == "forecast") {

@@ -47,8 +47,38 @@ test mistake {
   "forecast = x\nx = 1"    => "1:12: x isn't an assumption or a formula above this one"
 }
 
+test "previous can name any assumption or formula, wherever it's defined" {
+  name = each("a", "above", "forecast", "below", "b", "previous")
+  expect mistake("""
+    cause A: a, previous
+    above = previous
+    forecast = previous (  # of
+      {name}  # or else
+      , previous)
+    below = 1
+    cause B: b
+    """)
+    == "none"
+}
+
+test "anything else in the place of that name is refused, and named" {
+  name = each("year", "cause", "balance", "A", "3", "2.5%", "-a", "(a)", "a + 1", "min(a, 1)", "é")
+  expect mistake("cause A: a\nforecast = previous( {name} , 0)")
+    == "2:22: previous needs the name of an assumption or a formula, not {name}"
+  expect mistake("cause A: a\nforecast = previous(a  # one, or )\n  * 2, 0)").ends_with("not a * 2")
+}
+
+test "previous takes two arguments, and the second can use only what's above" {
+  expect mistake("forecast = previous(, 0)") == "1:21: expected a name"
+  expect mistake("forecast = previous(forecast)") == "1:29: expected `,`"
+  expect mistake("forecast = previous(forecast, 0, 1)") == "1:32: expected `)`"
+  expect mistake("forecast = previous(forecast, forecast)")
+    == "1:31: forecast isn't an assumption or a formula above this one"
+}
+
 test "a damaged model is read or refused, and never panics" (position: u16, inserted: Char?) {
-  var chars = "cause É: a, b # c\nforecast = if(a <= 2.5%, -a ^ 2, min(a, b) / (b - 1))".char_list()
+  text = each("if(a <= 2.5%, -a ^ 2, min(a, b) / (b - 1))", "previous(a, previous(forecast, b))")
+  var chars = "cause É: a, b # c\nforecast = {text}".char_list()
   at = Int(position) % chars.size
   if inserted is some(char) { chars[at] = char } else { chars.truncate(at) }
   expect not mistake(chars.map(char => "{char}").join("")).is_empty()

@@ -1,7 +1,7 @@
 // Short ways for tests to write a cause and a formula.
 import scan
 import ./cause { Assumption, Cause, Value }
-import ./formula { Formula }
+import ./formula { Formula, Scope }
 import ./fraction
 
 fn value(written: Str) -> Value {
@@ -16,8 +16,8 @@ pub fn single(name: Str, old_value: Str, new_value: Str) -> Cause {
 
 // The only formula of a model whose assumptions are among a, b, c and d.
 pub fn forecast(text: Str) -> List<Formula> {
-  var input = scan.new(text)
-  steps = formula.read_expression(edit input, Set.of(["a", "b", "c", "d", "year"]))
+  var input = scan.new(text), scope = Scope { known: Set.of(["a", "b", "c", "d", "year"]) }
+  steps = formula.read_expression(edit input, edit scope)
   input.expect_end()
   [Formula { name: "forecast", steps }]
 }

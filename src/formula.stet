@@ -25,6 +25,11 @@ pub type Step =
 
 pub data Formula { name: Text, steps: List<Step> }
 
+// The names that the formula reads in its own year, whichever branches are chosen.
+pub fn Formula.loads(self) -> List<Text> {
+  @steps.filter_map(step => if step is :load(name) { name } else { none })
+}
+
 // The NAME of a `previous`, and its place in the input.
 pub data LookBack { name: Text, offset: Size }
 

@@ -11,7 +11,11 @@ pub data Group { cause: Text, assumptions: List<Text> }
 
 // Each formula uses only `year`, the assumptions and the formulas before it, though it can look
 // back at any assumption or formula. One is `forecast`.
-pub type Model { pub readonly groups: List<Group>, pub readonly formulas: List<Formula> }
+pub type Model {
+  pub readonly groups: List<Group>,
+  pub readonly formulas: List<Formula>,
+  pub readonly carried: Set<Text>,  // The assumptions and formulas that can reach a later year.
+}
   // Causes are put in order by name, and Python's answers are looked up by it.
   claim @groups.all_distinct(group => group.cause)
 
@@ -19,7 +23,8 @@ pub fn parse(text: Str) -> Model {
   var input = scan.new(text.trim_prefix("\u{feff}"), scan.Comments { line: "#" })
   check_line_ends(input)
 
-  var model = Model { groups: [], formulas: [] }, scope = Scope { known: Set.of(["year"]) }
+  var model = Model { groups: [], formulas: [], carried: Set() }
+  var scope = Scope { known: Set.of(["year"]) }
   while input.skip_to_token() is not none {
     if input.eat_keyword("cause", name_characters) {
       cause = read_cause_name(edit input, model.groups)
@@ -46,8 +51,22 @@ pub fn parse(text: Str) -> Model {
     fail input.error("there's no formula named forecast")
   }
 
+  model.carried = with_all_they_mention(scope.look_backs.map(each => each.name), model.formulas)
   model
 }
+
+// Adds what the formulas among `names` mention, directly or through other formulas. A formula loads
+// only what's above it, so one pass upward finds them all.
+fn with_all_they_mention(names: [Text], formulas: [Formula]) -> Set<Text> {
+  var found = Set.of(names)
+  for each in reverse formulas {
+    if found.has(each.name) { found.extend(each.loads()) }
+  }
+
+  found
+}
+
+pub fn Model.looks_back(self) -> Bool { not @carried.is_empty() }
 
 pub fn Model.assumptions(self) -> List<Text> { @groups.flat_map(group => group.assumptions) }
 

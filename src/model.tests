@@ -76,6 +76,20 @@ test "previous takes two arguments, and the second can use only what's above" {
     == "1:31: forecast isn't an assumption or a formula above this one"
 }
 
+fn carried(formulas: Str) -> Text {
+  parse("cause A: a, b, c\n{formulas}").carried.keys().sorted().join(" ")
+}
+
+test carried {
+  "forecast = a * b"                                         => ""
+  "forecast = previous(a, b) * c"                            => "a"
+  "forecast = previous(a, previous(b, c))"                   => "a b"
+  "forecast = previous(forecast, a) * b"                     => "a b forecast"
+  "x = a\ny = x\nz = y\nw = b\nforecast = previous(z, w)"    => "a x y z"
+  "forecast = previous(x, 0) + c\nx = if(1 < 2, a, b)"       => "a b x"
+  "x = previous(y, 0)\ny = previous(x, 0) + a\nforecast = b" => "a x y"
+}
+
 test "a damaged model is read or refused, and never panics" (position: u16, inserted: Char?) {
   text = each("if(a <= 2.5%, -a ^ 2, min(a, b) / (b - 1))", "previous(a, previous(forecast, b))")
   var chars = "cause É: a, b # c\nforecast = {text}".char_list()

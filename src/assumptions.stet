@@ -90,6 +90,32 @@ fn parse_year(text: Str) -> Int? { Int.of(try text.to_u64()) }
 pub fn AssumptionSet.years(self) -> List<Int> { @by_year.keys() }
 pub fn AssumptionSet.covers(self, year: Int) -> Bool { @by_year.has(year) }
 
+pub fn AssumptionSet.first_year(self) -> Int { @years().min() else panic("a header has a year") }
+
+// The earliest year from `start` on that the set lacks, though it covers a later one.
+pub fn AssumptionSet.first_gap(self, start: Int) -> Int? {
+  claim if result is some(gap) {
+    gap >= start
+      and not @by_year.has(gap)
+      and any year, _ in @by_year { year > gap }
+      and every year in start..gap { @by_year.has(year) }
+  }
+
+  // If there's none, then no year of the set looks back on one that's missing.
+  claim if result is none {
+    every year, _ in @by_year {
+      every earlier in start..year { @by_year.has(earlier) }
+    }
+  }
+
+  last = @years().max() else panic("a header has a year")
+  for year in start..last {
+    if not @covers(year) { return year }
+  }
+
+  none
+}
+
 fn AssumptionSet.value(self, name: Str, year: Int) -> Value {
   @by_year.get(year)?.get(name) else panic("the set covers this year, and is for this model")
 }

@@ -69,6 +69,18 @@ fn read_assumptions(file: cli.File, model: Model) -> AssumptionSet {
   }
 }
 
+// To look back, both sets need every year since the first that either has.
+fn check_for_gaps(options: Options, old_set: AssumptionSet, new_set: AssumptionSet) {
+  start = min(old_set.first_year(), new_set.first_year())
+  var gaps = List<Text>()
+  if old_set.first_gap(start) is some(year) { gaps.push("{options.old_set} lacks {year}") }
+  if new_set.first_gap(start) is some(year) { gaps.push("{options.new_set} lacks {year}") }
+  if gaps.is_empty() { return }
+
+  rule = "the model uses previous, so both sets have to begin in the same year and skip none"
+  fail bad_input("{gaps.join(" and ")}: {rule}")
+}
+
 fn print(text: Str) {
   io.with_stdout(add => add(text)) catch e {
     fail Failure { exit: :incomplete, message: "the output is incomplete: {e}" }
@@ -151,6 +163,7 @@ fn run(options: Options) -> Exit {
   model = read_model(options.model)
   old_set = read_assumptions(options.old_set, model)
   new_set = read_assumptions(options.new_set, model)
+  if model.looks_back() { check_for_gaps(options, old_set, new_set) }
   if not old_set.years().any(year => new_set.covers(year)) {
     fail bad_input("{options.old_set} and {options.new_set} have no year in common")
   }

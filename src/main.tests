@@ -119,6 +119,51 @@ test "bad input is refused before anything is printed" with scenarios {
   })
 }
 
+// Both sets have one assumption, which is 1 in each of their years.
+fn run_with_years(formula: Str, old_years: Str, new_years: Str) -> CommandResult {
+  write_file("model", "cause A: a\nforecast = {formula}")
+  for (file, years) in [("old", old_years), ("new", new_years)] {
+    write_file(file, "assumption,{years}\na{",1".repeat(years.split(',').count())}")
+  }
+
+  run_command("model old new")
+}
+
+test "to look back, both sets have to begin in the same year and skip none" with scenarios {
+  rule = "the model uses previous, so both sets have to begin in the same year and skip none"
+  (old_years, new_years, gaps) = each(
+    ("2026,2027,2028", "2027,2028,2029", "new lacks 2026"),
+    ("2028", "2028,2027,2026", "old lacks 2026"),
+    ("2027,2029", "2027,2028,2029", "old lacks 2028"),
+    ("2027", "2033,2030,2028,2027", "new lacks 2029"),  // That's past the end of the old set.
+    ("2027,2028,2030", "2028,2030", "old lacks 2029 and new lacks 2027"),
+    ("0,9223372036854775807", "0", "old lacks 1"),
+  )
+
+  with_files(() => {
+    for formula in ["previous(a, 0)", "if(1 < 2, a, previous(forecast, 0))"] {
+      expect run_with_years(formula, old_years, new_years) == refusal("{gaps}: {rule}")
+    }
+
+    expect run_with_years("a", old_years, new_years).exit_code == 0
+  })
+}
+
+test "sets that share no year are told which one they need in order to look back" with scenarios {
+  with_files(() => {
+    run = run_with_years("previous(a, 0)", "2020,2021", "2030")
+    expect run.exit_code == 2 and run.stderr.starts_with("forecast-moved: new lacks 2020: ")
+  })
+}
+
+test "a model that looks back takes columns in any order, and a longer set" with scenarios {
+  with_files(() => {
+    run = run_with_years("previous(a, 0)", "2029,2027,2030,2028", "2028,2027")
+    expect run.exit_code == 0 and run.stdout.count("didn't move") == 2
+    expect run.stdout.count("not compared") == 2
+  })
+}
+
 // Everything that Unicode counts as the end of a line. Editors differ on all but the first two.
 const line_ends: List<Text> = [
   "\n",

@@ -3,7 +3,7 @@
 //     assumption,2027,2028
 //     rent,1200,1240
 import csv
-import ./cause { Assumption, Cause, Value }
+import ./cause { Assumption, Cause, EarlierYear, Value }
 import ./fraction
 import ./model { Model }
 
@@ -120,7 +120,15 @@ fn AssumptionSet.value(self, name: Str, year: Int) -> Value {
   @by_year.get(year)?.get(name) else panic("the set covers this year, and is for this model")
 }
 
-// Gives the model's causes their values for a year that both sets cover.
+// The years before this one, in order, or none if the model doesn't look back.
+pub fn AssumptionSet.earlier_years(self, year: Int, model: Model) -> List<Int> {
+  if not model.looks_back() { return [] }
+  first = @first_year()
+  List.filled_by(year - first, at => first + at)
+}
+
+// Gives the model's causes their values for a year that both sets cover, and those that they carry
+// from earlier years.
 pub fn causes_in(
   year: Int,
   model: Model,
@@ -142,12 +150,31 @@ pub fn causes_in(
     }
   }
 
+  earlier_years = old_set.earlier_years(year, model)
   model.groups.map(group => Cause {
     name: group.cause,
     assumptions: group.assumptions.map(name => Assumption {
       name,
       old_value: old_set.value(name, year),
       new_value: new_set.value(name, year),
+      earlier: if model.carried.has(name) {
+        values_in(earlier_years, name, old_set, new_set)
+      } else {
+        []
+      },
     }),
+  })
+}
+
+fn values_in(
+  years: [Int],
+  name: Str,
+  old_set: AssumptionSet,
+  new_set: AssumptionSet,
+) -> List<EarlierYear> {
+  years.map(year => EarlierYear {
+    year,
+    old_number: old_set.value(name, year).number,
+    new_number: new_set.value(name, year).number,
   })
 }

@@ -1,4 +1,4 @@
-import ./samples { single }
+import ./samples { carried, single }
 
 fn two_causes() -> Model { model.parse("cause a: a\ncause b: b\nforecast = a * b") }
 
@@ -8,6 +8,14 @@ test "values are paired by name and year, wherever they stand" {
   expect new_set.years() == [2029, 2028]
   expect causes_in(2028, two_causes(), old_set, new_set)
     == [single("a", "2", "1/8"), single("b", "4", "6%")]
+}
+
+test "only a carried assumption has its earlier years, and never a later one" {
+  looking_back = model.parse("cause a: a\ncause b: b\nforecast = previous(a, 0) * b")
+  old_set = parse("assumption,2031,2030,2028,2029\na,4,3,1,2\nb,4,3,1,2\n", looking_back)
+  new_set = parse("assumption,2029,2028,2030,2031\na,6,5,7,8\nb,6,5,7,8\n", looking_back)
+  expect causes_in(2030, looking_back, old_set, new_set)
+    == [carried("a", ["1", "2", "3"], ["5", "6", "7"]), single("b", "3", "7")]
 }
 
 test "empty rows above the header are ignored too" {

@@ -1,7 +1,7 @@
 // What's printed for one year.
 import big { Integer }
 import unicode
-import ./cause { Assumption, Cause, is_unchanged }
+import ./cause { Assumption, Cause, is_unchanged, was_never_revised }
 import ./column { Column }
 import ./explanation { Contribution, Explanation }
 import ./fraction { Positive, are_equal }
@@ -135,22 +135,43 @@ fn revisions(cause: Cause) -> List<Text> {
   // Without a line, the cause's figure would be missing from the column.
   claim not result.is_empty()
 
-  // An unchanged assumption is never listed as a reason, even in a revised cause.
   claim if is_unchanged(cause) {
     result == ["unchanged"]
   } else {
-    result
-      == cause.assumptions
-        .filter(each => not are_equal(each.old_value.number, each.new_value.number))
-        .map(each => describe_revision(each))
+    result == cause.assumptions.flat_map(each => reasons(each))
   }
 
   if not cause.is_revised() { return ["unchanged"] }
-  cause.assumptions.filter(each => each.is_revised()).map(each => describe_revision(each))
+  cause.assumptions.flat_map(each => reasons(each))
+}
+
+fn reasons(assumption: Assumption) -> List<Text> {
+  // An unchanged assumption is never listed as a reason, even in a revised cause.
+  claim result.is_empty() == was_never_revised(assumption)
+
+  // A revision in this year has a line, and then the earlier ones share a line.
+  spec is_same_now = are_equal(assumption.old_value.number, assumption.new_value.number)
+  spec was_same = every each in assumption.earlier { are_equal(each.old_number, each.new_number) }
+  claim result.size == (if is_same_now { 0 } else { 1 }) + (if was_same { 0 } else { 1 })
+  claim is_same_now or result.first() == describe_revision(assumption)
+  claim was_same or result.last() == describe_earlier_revisions(assumption)
+
+  var lines = List<Text>()
+  if assumption.is_revised_this_year() { lines.push(describe_revision(assumption)) }
+  if not assumption.years_revised_earlier().is_empty() {
+    lines.push(describe_earlier_revisions(assumption))
+  }
+
+  lines
 }
 
 fn describe_revision(assumption: Assumption) -> Text {
   "{assumption.name}: {assumption.old_value.written} to {assumption.new_value.written}"
+}
+
+fn describe_earlier_revisions(assumption: Assumption) -> Text {
+  years = assumption.years_revised_earlier().map(year => "{year}")
+  "{assumption.name}: revised earlier, in {years.join(", ")}"
 }
 
 pub fn withheld(year: Int, causes: [Cause], mixture: Undefined) -> Text {

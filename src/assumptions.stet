@@ -5,6 +5,7 @@
 import csv
 import ./cause { Assumption, Cause, EarlierYear, Value }
 import ./fraction
+import ./mixtures { Past }
 import ./model { Model }
 
 // Every year has a value for each of the model's assumptions.
@@ -121,10 +122,17 @@ fn AssumptionSet.value(self, name: Str, year: Int) -> Value {
 }
 
 // The years before this one, in order, or none if the model doesn't look back.
-pub fn AssumptionSet.earlier_years(self, year: Int, model: Model) -> List<Int> {
+fn AssumptionSet.earlier_years(self, year: Int, model: Model) -> List<Int> {
   if not model.looks_back() { return [] }
   first = @first_year()
   List.filled_by(year - first, at => first + at)
+}
+
+pub fn past_of(year: Int, model: Model, old_set: AssumptionSet) -> Past {
+  Past {
+    years: old_set.earlier_years(year, model),
+    formulas: model.formulas.filter(each => model.carried.has(each.name)),
+  }
 }
 
 // Gives the model's causes their values for a year that both sets cover, and those that they carry

@@ -4,7 +4,7 @@ import big { Integer }
 import ./cause { Cause, is_unchanged }
 import ./formula { Formula }
 import ./fraction { Positive }
-import ./mixtures { Averages, Effect, Effects, Mixtures, Undefined }
+import ./mixtures { Averages, Effect, Effects, Mixtures, Past, Undefined }
 
 // `amount` is the average of the cause's effects over the orders.
 pub data Contribution { cause: Cause, amount: Integer, lowest: Effect, highest: Effect }
@@ -128,7 +128,7 @@ pub proof fn order_is_forgotten(causes: [Cause], reordered: [Cause]) {
   claim in_name_order(causes) == in_name_order(reordered)
 }
 
-pub fn explain(formulas: [Formula], year: Int, causes: [Cause]) -> Finding {
+pub fn explain(formulas: [Formula], year: Int, past: Past, causes: [Cause]) -> Finding {
   // Two causes of one name would share an answer, and would keep the order they were given in.
   proved require causes.all_distinct(cause => cause.name)
 
@@ -138,7 +138,7 @@ pub fn explain(formulas: [Formula], year: Int, causes: [Cause]) -> Finding {
   }
 
   // An undefined mixture is always passed on, just as Python found it.
-  claim every Mixtures.average(_, _, _, _) returned answer {
+  claim every Mixtures.average(_, _, _, _, _) returned answer {
     if answer is :ok(:undefined(mixture)) { succeeds and result == :withheld(mixture) }
   }
 
@@ -148,7 +148,7 @@ pub fn explain(formulas: [Formula], year: Int, causes: [Cause]) -> Finding {
   }
 
   // An explanation has Python's figures, and those are refused only if they don't add up.
-  claim every Mixtures.average(_, _, _, _) returned answer {
+  claim every Mixtures.average(_, _, _, _, _) returned answer {
     if answer is :ok(:averaged(averages)) {
       if adds_up(averages, in_name_order(causes)) {
         succeeds and result is :explained(found) and has_figures_of(found, averages)
@@ -158,14 +158,14 @@ pub fn explain(formulas: [Formula], year: Int, causes: [Cause]) -> Finding {
     }
   }
 
-  // Python is asked once, about these formulas and this year.
+  // Python is asked once, about these formulas, this year and its past.
   claim Mixtures.average.calls.size == 1
-  claim before Mixtures.average(asked_formulas, asked_year, _, _) {
-    asked_formulas == formulas and asked_year == year
+  claim before Mixtures.average(asked_formulas, asked_year, asked_past, _, _) {
+    asked_formulas == formulas and asked_year == year and asked_past == past
   }
 
   // Python never sees the order that the causes were given in.
-  claim before Mixtures.average(_, _, revised, unchanged) {
+  claim before Mixtures.average(_, _, _, revised, unchanged) {
     revised == in_name_order(causes).filter(cause => cause.is_revised())
       and unchanged == in_name_order(causes).filter(cause => not cause.is_revised())
   }
@@ -174,6 +174,7 @@ pub fn explain(formulas: [Formula], year: Int, causes: [Cause]) -> Finding {
   answer = Mixtures.average(
     formulas,
     year,
+    past,
     ordered.filter(cause => cause.is_revised()),
     ordered.filter(cause => not cause.is_revised()),
   )

@@ -2,7 +2,7 @@ import ./fraction { Fraction }
 import ./samples { forecast, single }
 
 fn contributions(text: Str, causes: [Cause]) -> List<Text> {
-  :explained(found) = explain(forecast(text), 2030, causes) else panic("it was withheld")
+  :explained(found) = explain(forecast(text), 2030, Past {}, causes) else panic("it was withheld")
   found.contributions.map(each => {
     amount = Fraction { numerator: each.amount, denominator: found.denominator }
     "{each.cause.name} {amount}"
@@ -30,7 +30,8 @@ test "an unchanged assumption makes no difference to the cause that it's grouped
 test "the same mixture is shown whichever cause is given first" {
   a = single("a", "0", "1")
   b = single("b", "0", "1")
-  expect explain(forecast("1 / (a + b - 1)"), 2030, each([a, b], [b, a])) is :withheld(mixture)
+  expect explain(forecast("1 / (a + b - 1)"), 2030, Past {}, each([a, b], [b, a]))
+      is :withheld(mixture)
     and mixture.new_causes == ["a"]
 }
 
@@ -46,7 +47,7 @@ test "a wrong answer from Python is refused" {
 
   averages = Averages { denominator: one, old_forecast: zero, new_forecast: one, by_cause }
   Mixtures.average.answer_next(:ok(:averaged(averages)))
-  expect explain(forecast("a"), 2030, [
+  expect explain(forecast("a"), 2030, Past {}, [
     single("a", "0", "1"),
     single("b", "1", "1"),
   ]) fails WrongAnswer {}
@@ -54,13 +55,13 @@ test "a wrong answer from Python is refused" {
 
 test "a year that Python doesn't answer for is neither explained nor withheld" {
   Mixtures.average.answer_next(each(:timed_out, :canceled, :malformed))
-  expect explain(forecast("a"), 2030, [single("a", "0", "1")]) fails NoAnswer {}
+  expect explain(forecast("a"), 2030, Past {}, [single("a", "0", "1")]) fails NoAnswer {}
 }
 
 // Both a and b go from 0 to 1.
 fn is_a_flagged(text: Str, percent: Size) -> Bool {
   causes = [single("a", "0", "1"), single("b", "0", "1")]
-  :explained(found) = explain(forecast(text), 2030, causes) else panic("it was withheld")
+  :explained(found) = explain(forecast(text), 2030, Past {}, causes) else panic("it was withheld")
   found.contributions[0].depends_heavily(percent)
 }
 

@@ -9,6 +9,7 @@ import ./assumptions { AssumptionSet }
 import ./cause { Cause }
 import ./explanation { Explanation }
 import ./formula { Formula }
+import ./mixtures { Past }
 import ./model { Model }
 import ./notation { Notation }
 import ./report
@@ -100,21 +101,27 @@ fn warn_if_slow(year: Int, causes: [Cause]) {
   }
 }
 
-fn print_year(formulas: [Formula], year: Int, causes: [Cause], options: Options) -> Exit {
+fn print_year(
+  formulas: [Formula],
+  year: Int,
+  past: Past,
+  causes: [Cause],
+  options: Options,
+) -> Exit {
   proved require causes.all_distinct(cause => cause.name)
 
   // What's reported is what was found for this year, with the user's threshold for a flag.
   claim before report.explained(heading, exact, _, flag_above) {
     heading == year
       and flag_above == options.flag_above
-      and last explanation.explain(formulas, year, causes) returned finding
+      and last explanation.explain(formulas, year, past, causes) returned finding
       and finding == :explained(exact)
   }
 
   claim before report.withheld(heading, shown, mixture) {
     heading == year
       and shown == causes
-      and last explanation.explain(formulas, year, causes) returned finding
+      and last explanation.explain(formulas, year, past, causes) returned finding
       and finding == :withheld(mixture)
   }
 
@@ -138,7 +145,7 @@ fn print_year(formulas: [Formula], year: Int, causes: [Cause], options: Options)
     }
   }
 
-  finding = explanation.explain(formulas, year, causes) catch e {
+  finding = explanation.explain(formulas, year, past, causes) catch e {
     problem = match e {
       explanation.WrongAnswer(_) => "Python's figures don't add up, which is a bug"
       NoAnswer(_) => "Python didn't answer"
@@ -176,12 +183,13 @@ fn run(options: Options) -> Exit {
       continue
     }
 
+    past = assumptions.past_of(year, model, old_set)
     causes = assumptions.causes_in(year, model, old_set, new_set)
     warn_if_slow(year, causes)
 
     // If Python runs out of memory or is killed, the call to it panics.
     outcome = tasks.isolated(
-      () => print_year(model.formulas, year, causes, options)
+      () => print_year(model.formulas, year, past, causes, options)
     ) catch tasks.StopReport(_) {
       fail stopped_at(year, "the calculation crashed, perhaps for lack of memory")
     }

@@ -240,11 +240,17 @@ DyingPython is Mixtures {
     self,
     _formulas: [Formula],
     year: Int,
+    _past: Past,
     _revised: [Cause],
     _unchanged: [Cause],
   ) -> Mixtures.average {
     if year == @fatal_year { panic("Python died") }
-    :ok(:undefined(Undefined { new_causes: [], formula: "forecast", flaw: :division_by_zero }))
+    :ok(:undefined(Undefined {
+      new_causes: [],
+      formula: "forecast",
+      year,
+      flaw: :division_by_zero,
+    }))
   }
 }
 

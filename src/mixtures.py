@@ -2,16 +2,26 @@
 
 A mixture is an int, in which bit i is set if the i-th revised cause has its new values.
 """
+import functools
 import itertools
 import math
 import operator
 from fractions import Fraction
+from typing import NamedTuple
 
 from stet import Averages, Comparison, Effect, Effects, Flaw, Operator, Outcome, Step, Undefined
 
 
 class UndefinedMixture(Exception):
     """Holds the Undefined that describes it."""
+
+
+class Trouble(NamedTuple):
+    """An undefined value, which says where it began."""
+
+    formula: str
+    year: int
+    flaw: Flaw
 
 
 def divide(dividend, divisor):
@@ -49,25 +59,60 @@ def exact(number):
     return Fraction(number.numerator, number.denominator)
 
 
-def old_values(cause):
-    return {each.name: exact(each.old_value.number) for each in cause.assumptions}
+def this_years_values(cause):
+    """Returns the cause's old values and its new ones."""
+    return (
+        {each.name: exact(each.old_value.number) for each in cause.assumptions},
+        {each.name: exact(each.new_value.number) for each in cause.assumptions},
+    )
 
 
-def new_values(cause):
-    return {each.name: exact(each.new_value.number) for each in cause.assumptions}
+def earlier_values(at, cause):
+    """Returns the old and the new values that the cause carries from one of the earlier years."""
+    carried = {each.name: each.earlier[at] for each in cause.assumptions if each.earlier}
+    return (
+        {name: exact(then.old_number) for name, then in carried.items()},
+        {name: exact(then.new_number) for name, then in carried.items()},
+    )
 
 
-def evaluate(formula, values):
-    """Returns a Fraction, or the first Flaw that it meets."""
+class Year:
+    """One year's assumptions, for one mixture at a time."""
+
+    def __init__(self, year, values_of, revised, unchanged):
+        self.values = {"year": Fraction(year)}
+        for cause in unchanged:
+            old, _ = values_of(cause)
+            self.values.update(old)
+
+        self.revisions = {}  # By the cause's bit, for each cause whose values differ in this year.
+        for index, cause in enumerate(revised):
+            old, new = values_of(cause)
+            self.values.update(old)
+            if old != new:
+                self.revisions[1 << index] = old, new
+
+    def mix(self, mixture):
+        """Returns the values by name. The next call overwrites them."""
+        for bit, (old, new) in self.revisions.items():
+            self.values.update(new if mixture & bit else old)
+        return self.values
+
+
+def evaluate(formula, values, year_before):
+    """Returns a Fraction, or the first Trouble that it meets. The first year has None before it."""
     stack, at = [], 0
     while at < len(formula.steps):
         match formula.steps[at]:
             case Step.load(name):
-                stack.append(values[name])
+                value = values[name]
+                if type(value) is Trouble:
+                    return value
+                stack.append(value)
             case Step.apply(operation):
                 result = OPERATORS[operation](*stack[-2:])
-                if isinstance(result, Flaw):
-                    return result
+                if type(result) is Flaw:
+                    return Trouble(formula.name, int(values["year"]), result)
                 stack[-2:] = [result]
             case Step.number(number):
                 stack.append(exact(number))
@@ -77,6 +122,12 @@ def evaluate(formula, values):
                 right, left = stack.pop(), stack.pop()
                 if not COMPARISONS[comparison](left, right):
                     at += count
+            case Step.previous(name, count) if year_before is not None:
+                value = year_before[name]
+                if type(value) is Trouble:
+                    return value
+                stack.append(value)
+                at += count
         at += 1
     [result] = stack
     return result
@@ -93,21 +144,42 @@ def new_causes(mixture, revised):
     return [cause.name for index, cause in enumerate(revised) if mixture >> index & 1]
 
 
-def forecast_each_mixture(formulas, year, revised, unchanged):
-    """Returns the forecasts by mixture, simplest first, or raises UndefinedMixture."""
-    values = {"year": Fraction(year)}
-    for cause in unchanged:
-        values.update(old_values(cause))
+def replay(past, revised, unchanged):
+    """Returns a function from a mixture to its values in the last of the earlier years."""
+    years = [
+        Year(year, functools.partial(earlier_values, at), revised, unchanged)
+        for at, year in enumerate(past.years)
+    ]
+    if not years:
+        return lambda mixture: None
 
-    versions = [(old_values(cause), new_values(cause)) for cause in revised]
+    @functools.cache
+    def work_out(mixture):
+        year_before = None
+        for year in years:
+            values = year.mix(mixture)
+            for formula in past.formulas:
+                # A Trouble is kept like any value, since it matters only if it's read.
+                values[formula.name] = evaluate(formula, values, year_before)
+            year_before = values
+        return dict(year_before)
+
+    # Mixtures that differ only in causes with no earlier revision have the same past.
+    revised_earlier = sum({bit for year in years for bit in year.revisions})
+    return lambda mixture: work_out(mixture & revised_earlier)
+
+
+def forecast_each_mixture(formulas, year, past, revised, unchanged):
+    """Returns the forecasts by mixture, simplest first, or raises UndefinedMixture."""
+    this_year = Year(year, this_years_values, revised, unchanged)
+    year_before_in = replay(past, revised, unchanged)
     forecasts = {}
     for mixture in simplest_first(len(revised)):
-        for index, (old, new) in enumerate(versions):
-            values.update(new if mixture >> index & 1 else old)
+        values, year_before = this_year.mix(mixture), year_before_in(mixture)
         for formula in formulas:
-            result = evaluate(formula, values)
-            if isinstance(result, Flaw):
-                raise UndefinedMixture(Undefined(new_causes(mixture, revised), formula.name, result))
+            result = evaluate(formula, values, year_before)
+            if type(result) is Trouble:
+                raise UndefinedMixture(Undefined(new_causes(mixture, revised), *result))
             values[formula.name] = result
         forecasts[mixture] = values["forecast"]
     return forecasts
@@ -165,9 +237,9 @@ def over_one_denominator(old, new, by_cause):
     return Averages(denominator, units(old), units(new), scaled)
 
 
-def average(formulas, year, revised, unchanged):
+def average(formulas, year, past, revised, unchanged):
     try:
-        forecasts = forecast_each_mixture(formulas, year, revised, unchanged)
+        forecasts = forecast_each_mixture(formulas, year, past, revised, unchanged)
     except UndefinedMixture as error:
         return Outcome.undefined(*error.args)
 

@@ -25,17 +25,24 @@ pub table Flaw     | description: Str {
 }
 
 // The simplest mixture that makes a formula undefined: the one with the fewest causes at their new
-// values, and then the one whose causes come first.
-pub data Undefined { new_causes: List<Text>, formula: Text, flaw: Flaw }
+// values, and then the one whose causes come first. `formula` and `year` are where the trouble
+// began.
+pub data Undefined { new_causes: List<Text>, formula: Text, year: Int, flaw: Flaw }
+
+// The years before the one that's asked about, in order, and the formulas that are carried from
+// them. A model that doesn't look back has neither.
+pub data Past { years: List<Int> = [], formulas: List<Formula> = [] }
 
 pub type Outcome = averaged(Averages) | undefined(Undefined)
 
 pub port Mixtures {
-  // Each cause in `revised` is either all old or all new in a mixture. Those in `unchanged` have
-  // the same values either way, so they aren't mixed. The formulas are in the order to run them.
+  // Each cause in `revised` is either all old or all new in a mixture, in every year. Those in
+  // `unchanged` have the same values either way, so they aren't mixed. The formulas are in the
+  // order to run them.
   average(
     formulas: [Formula],
     year: Int,
+    past: Past,
     revised: [Cause],
     unchanged: [Cause],
   ) readonly within forever -> Outcome

@@ -1,11 +1,11 @@
 import ./formula { Comparison }
 import ./fraction { Fraction }
 import ./plain_report { orders_of }
-import ./samples { forecast, single }
+import ./samples { carried, forecast, single }
 
 fn averages(text: Str, revised: [Cause], unchanged: [Cause] = []) -> Averages {
-  :ok(:averaged(found)) =
-    Mixtures.average(forecast(text), 2030, revised, unchanged) else panic("there are no averages")
+  :ok(:averaged(found)) = Mixtures.average(forecast(text), 2030, Past {}, revised, unchanged)
+    else panic("there are no averages")
   found
 }
 
@@ -133,7 +133,7 @@ test "it agrees with applying four causes in each of their 24 orders" (
 // Each of a, b, c and d goes from 0 to 1.
 fn undefined_mixture(text: Str) -> Text {
   causes = ["a", "b", "c", "d"].map(name => single(name, "0", "1"))
-  match Mixtures.average(forecast(text), 2030, causes, []) {
+  match Mixtures.average(forecast(text), 2030, Past {}, causes, []) {
     :ok(:undefined(found)) => "{found.flaw.name} with new [{found.new_causes.join(" ")}]"
     :ok(:averaged(_)) => "none"
     else => panic("no answer")
@@ -168,6 +168,32 @@ test "whichever one mixture is undefined, it's found" {
 
 test "the first undefined formula is named, even if the forecast doesn't use it" {
   formulas = [Formula { ..forecast("1 / (1 - a)")[0], name: "unused" }] + forecast("a")
-  found = Undefined { new_causes: ["a"], formula: "unused", flaw: :division_by_zero }
-  expect Mixtures.average(formulas, 2030, [single("a", "0", "1")], []) == :ok(:undefined(found))
+  found = Undefined { new_causes: ["a"], formula: "unused", year: 2030, flaw: :division_by_zero }
+  expect Mixtures.average(formulas, 2030, Past {}, [single("a", "0", "1")], [])
+    == :ok(:undefined(found))
+}
+
+// The forecast for 2030 with the new values, in which `a` has been 5, 0 and then 2.
+fn looked_back(text: Str) -> Text {
+  past = Past { years: [2028, 2029], formulas: forecast(text) }
+  a = carried("a", ["1", "1", "2"], ["5", "0", "2"])
+  match Mixtures.average(forecast(text), 2030, past, [a], []) {
+    :ok(:averaged(found)) => found.exact(found.new_forecast)
+    :ok(:undefined(found)) => "{found.flaw.name} in {found.year}"
+    else => panic("no answer")
+  }
+}
+
+test looked_back {
+  "previous(a, 7)"                                    => "0"
+  "previous(forecast, 100) + a"                       => "107"
+  "previous(forecast, 10 * a) + year"                 => "6137"
+  "previous(forecast, 1 / (year - 2030))"             => "-1/2"
+  "previous(forecast, 0) + 1 / a"                     => "division_by_zero in 2029"
+  "previous(forecast, 1 / 0)"                         => "division_by_zero in 2028"
+  "1 / previous(a, 1)"                                => "division_by_zero in 2030"
+  "if(a = 2, 3, previous(forecast, 1 / 0))"           => "3"
+  "previous(forecast, 1 / 0) + 2 ^ 0.5"               => "division_by_zero in 2028"
+  "2 ^ 0.5 + previous(forecast, 1 / 0)"               => "fractional_power in 2030"
+  "2 ^ (year / 2 - 1014) + previous(forecast, 1 / 0)" => "fractional_power in 2029"
 }

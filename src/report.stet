@@ -185,7 +185,8 @@ pub fn withheld(year: Int, causes: [Cause], mixture: Undefined) -> Text {
     }
   }
 
-  "{year}: withheld, because {mixture.formula} {mixture.flaw.description} in this mixture\n"
+  when = if mixture.year == year { "" } else { " in {mixture.year}" }
+  "{year}: withheld, because {mixture.formula} {mixture.flaw.description}{when} in this mixture\n"
     + indented(unicode.format_table(rows, []))
 }
 

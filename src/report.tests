@@ -1,8 +1,9 @@
+import ./mixtures { Past }
 import ./model
 import ./samples { carried, forecast, single }
 
 fn report(text: Str, causes: [Cause]) -> Text {
-  match explanation.explain(forecast(text), 2030, causes) {
+  match explanation.explain(forecast(text), 2030, Past {}, causes) {
     :explained(exact) => explained(2030, exact, :decimals(2), flag_above: 50)
     :withheld(mixture) => withheld(2030, causes, mixture)
   }

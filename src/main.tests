@@ -119,6 +119,207 @@ test "bad input is refused before anything is printed" with scenarios {
   })
 }
 
+fn run_on(model: Str, old_set: Str, new_set: Str, options: Str = "") -> CommandResult {
+  write_file("model", model)
+  write_file("old", old_set)
+  write_file("new", new_set)
+  run_command("model old new {options}")
+}
+
+test "a revision compounds into later years" with scenarios {
+  model = """
+    cause Prices: inflation
+    cause Caseload: people
+    index = previous(index, 1) * (1 + inflation)
+    forecast = people * index
+    """
+  old_set = "assumption,2027,2028,2029\ninflation,10%,10%,10%\npeople,1000,1000,1000\n"
+  new_set =
+    "assumption,2030,2029,2028,2027\ninflation,10%,0.1,15%,20%\npeople,1000,1000,1200,1100\n"
+  stdout = """
+    2027: the forecast rose by 220.00
+      Old forecast  1,100.00
+        Caseload     +115.00  people: 1000 to 1100
+        Prices       +105.00  inflation: 10% to 20%
+      New forecast  1,320.00
+
+    2028: the forecast rose by 446.00
+      Old forecast  1,210.00
+        Caseload     +259.00  people: 1000 to 1200
+        Prices       +187.00  inflation: 10% to 15%
+                              inflation: revised earlier, in 2027
+      New forecast  1,656.00
+
+    2029: the forecast rose by 187.00
+      Old forecast  1,331.00
+        Prices       +187.00  inflation: revised earlier, in 2027, 2028
+        Caseload        0.00  unchanged
+      New forecast  1,518.00
+
+    2030: not compared, because only the new assumptions cover it
+
+    """
+
+  with_files(() => {
+    expect run_on(model, old_set, new_set) == CommandResult { stdout }
+  })
+}
+
+test "several causes feed one balance" with scenarios {
+  model = """
+    cause Rates: rate
+    cause Policy: deficit
+    cause Opening debt: opening
+    interest = rate * previous(debt, opening)
+    debt = previous(debt, opening) + deficit + interest
+    forecast = interest
+    """
+  old_set = "assumption,2027,2028,2029\nrate,10%,10%,10%\ndeficit,0,0,0\nopening,100,100,100\n"
+  new_set = "assumption,2027,2028,2029\nrate,10%,20%,20%\ndeficit,50,0,0\nopening,100,100,100\n"
+  stdout = """
+    2027: the forecast didn't move
+      Old forecast    10
+        Opening debt   0  unchanged
+        Policy         0  deficit: 0 to 50
+        Rates          0  unchanged
+      New forecast    10
+
+    2028: the forecast rose by 21
+      Old forecast       11
+        Rates         +27/2  rate: 10% to 20%
+      * Policy        +15/2  deficit: revised earlier, in 2027
+        Opening debt      0  unchanged
+      New forecast       32
+      * Policy depends heavily on the other causes. Its effect ranges between:
+           +5  if applied first
+          +10  if applied after Rates
+
+    2029: the forecast rose by 263/10
+      Old forecast     121/10
+        Rates         +351/20  rate: 10% to 20%
+                               rate: revised earlier, in 2028
+      * Policy          +35/4  deficit: revised earlier, in 2027
+        Opening debt        0  unchanged
+      New forecast      192/5
+      * Policy depends heavily on the other causes. Its effect ranges between:
+          +11/2  if applied first
+            +12  if applied after Rates
+
+    """
+
+  with_files(() => {
+    expect run_on(model, old_set, new_set, "--exact") == CommandResult { stdout }
+  })
+}
+
+test "previous can be a name, and FIRST is worked out only in the first year" with scenarios {
+  model = """
+    cause Claims: claims, fee
+    cause Backlog: previous
+    forecast = fee * previous(claims, 60 / previous)
+    """
+  old_set = "assumption,2027,2028,2029\nclaims,10,10,10\nfee,2,2,2\nprevious,6,0,0\n"
+  new_set = "assumption,2027,2028,2029\nclaims,15,10,10\nfee,3,3,2\nprevious,6,0,0\n"
+  stdout = """
+    2027: the forecast rose by 10
+      Old forecast   20
+        Claims      +10  claims: 10 to 15
+                         fee: 2 to 3
+        Backlog       0  unchanged
+      New forecast   30
+
+    2028: the forecast rose by 25
+      Old forecast   20
+        Claims      +25  claims: revised earlier, in 2027
+                         fee: 2 to 3
+        Backlog       0  unchanged
+      New forecast   45
+
+    2029: the forecast didn't move
+      Old forecast  20
+        Backlog      0  unchanged
+        Claims       0  claims: revised earlier, in 2027
+      New forecast  20
+
+    """
+
+  with_files(() => {
+    expect run_on(model, old_set, new_set, "--decimals 0") == CommandResult { stdout }
+  })
+}
+
+test "an undefined value withholds each year that reads it" with scenarios {
+  model = """
+    cause Funding: budget
+    cause Caseload: people
+    rate = budget / people
+    reserve = previous(reserve, 0) + rate
+    forecast = reserve
+    """
+  old_set = "assumption,2027,2028,2029\nbudget,100,100,100\npeople,10,10,10\n"
+  new_set = "assumption,2027,2028,2029\nbudget,120,100,100\npeople,10,0,10\n"
+  stdout = """
+    2027: the forecast rose by 2.00
+      Old forecast  10.00
+        Funding     +2.00  budget: 100 to 120
+        Caseload     0.00  unchanged
+      New forecast  12.00
+
+    2028: withheld, because rate divides by zero in this mixture
+      Caseload  new  people = 0
+      Funding   old  budget = 100
+
+    2029: withheld, because rate divides by zero in 2028 in this mixture
+      Caseload  new  people = 10
+      Funding   old  budget = 100
+
+    """
+
+  with_files(() => {
+    expect run_on(model, old_set, new_set) == CommandResult { exit_code: 1, stdout }
+  })
+}
+
+test "a year that never reads an undefined value is explained" with scenarios {
+  model = """
+    cause Funding: budget
+    cause Caseload: people
+    rate = budget / people
+    spent = previous(spent, 0) + budget
+    forecast = spent + previous(rate, 0)
+    """
+  old_set = "assumption,2027,2028,2029\nbudget,100,100,100\npeople,10,10,10\n"
+  new_set = "assumption,2027,2028,2029\nbudget,120,100,100\npeople,0,10,10\n"
+  stdout = """
+    2027: withheld, because rate divides by zero in this mixture
+      Caseload  new  people = 0
+      Funding   old  budget = 100
+
+    2028: withheld, because rate divides by zero in 2027 in this mixture
+      Caseload  new  people = 10
+      Funding   old  budget = 100
+
+    2029: the forecast rose by 20.00
+      Old forecast  310.00
+        Funding     +20.00  budget: revised earlier, in 2027
+        Caseload      0.00  people: revised earlier, in 2027
+      New forecast  330.00
+
+    """
+
+  with_files(() => {
+    expect run_on(model, old_set, new_set) == CommandResult { exit_code: 1, stdout }
+  })
+}
+
+test "a model that looks back at an unknown name is refused" with scenarios {
+  model = "cause Policy: deficit\ndebt = previous(balance, 0) + deficit\nforecast = debt\n"
+  with_files(() => {
+    expect run_on(model, "assumption,2027\ndeficit,1\n", "assumption,2027\ndeficit,2\n")
+      == refusal("model:2:17: previous needs the name of an assumption or a formula, not balance")
+  })
+}
+
 // Both sets have one assumption, which is 1 in each of their years.
 fn run_with_years(formula: Str, old_years: Str, new_years: Str) -> CommandResult {
   write_file("model", "cause A: a\nforecast = {formula}")
@@ -336,10 +537,7 @@ test "a year is withheld if any mixture is undefined, and otherwise its printed 
 }
 
 fn run_budget(budget: Budget, options: Str) -> CommandResult {
-  write_file("model", budget.model_file())
-  write_file("old", budget.old_file())
-  write_file("new", budget.new_file())
-  run_command("model old new {options}")
+  run_on(budget.model_file(), budget.old_file(), budget.new_file(), options)
 }
 
 test "reordering the causes of any budget changes nothing" (seed: u64) with scenarios {

@@ -8,10 +8,11 @@ pub type Expression =
   | infix(Expression, symbol: Text, Expression)
   | extreme(function: Text, List<Expression>)
   | choice(Expression, symbol: Text, Expression, if_so: Expression, if_not: Expression)
+  | previous(name: Text, first: Expression)
 
 pub data Definition { name: Text, expression: Expression }
 
-pub const years = [2027, 2028]
+pub const years = [2027, 2028, 2029]
 
 // An assumption, with its values as they're written for each of the `years`.
 pub data Input { name: Text, cause: Text, old_values: List<Text>, new_values: List<Text> }
@@ -33,7 +34,7 @@ const numbers: List<List<Text>> = [
 fn pick<T: Copy>(edit rng: Rng, items: [T]) -> T { items[rng.below(items.size)] }
 
 // There are up to five causes, in any order, and up to three more assumptions among them.
-pub fn draw(seed: u64) -> Budget {
+pub fn draw(seed: u64, may_look_back: Bool) -> Budget {
   var rng = random.new(seed)
   var causes: List<Text> = ["Prices", "Caseload", "policy", "Pay & perks", "Économie"]
   rng.shuffle(edit causes)
@@ -45,7 +46,8 @@ pub fn draw(seed: u64) -> Budget {
     inputs.push(draw_input(edit rng, "x{at}", cause))
   }
 
-  Budget { causes, formulas: draw_formulas(edit rng, inputs.map(input => input.name)), inputs }
+  formulas = draw_formulas(edit rng, inputs.map(input => input.name), may_look_back)
+  Budget { causes, formulas, inputs }
 }
 
 fn draw_input(edit rng: Rng, name: Str, cause: Str) -> Input {
@@ -60,32 +62,44 @@ fn draw_input(edit rng: Rng, name: Str, cause: Str) -> Input {
   input
 }
 
+// The names that an expression may use. Only a number or one of the `assumptions` is an exponent,
+// which keeps the powers small.
+data Names { known: List<Text>, assumptions: List<Text>, for_previous: List<Text> }
+
 // The forecast always uses two other formulas, and isn't always the last.
-fn draw_formulas(edit rng: Rng, assumptions: [Text]) -> List<Definition> {
-  var formulas = List<Definition>(), known = assumptions + ["year"]
-  for name in ["base", "rate"] {
-    formulas.push(Definition { name, expression: draw_expression(edit rng, known, assumptions, 2) })
-    known.push(name)
+fn draw_formulas(edit rng: Rng, assumptions: [Text], may_look_back: Bool) -> List<Definition> {
+  var names = Names { known: assumptions + ["year"], assumptions, for_previous: [] }
+  if may_look_back {
+    names.for_previous = [pick(edit rng, assumptions), "base", "rate", "forecast"]
   }
 
-  rest = draw_expression(edit rng, known, assumptions, 2)
+  var formulas = List<Definition>()
+  for name in ["base", "rate"] {
+    formulas.push(Definition { name, expression: draw_expression(edit rng, names, 2) })
+    names.known.push(name)
+  }
+
+  rest = draw_expression(edit rng, names, 2)
   forecast = Expression.infix(:infix(:name("base"), "*", :name("rate")), "+", rest)
   formulas.push(Definition { name: "forecast", expression: forecast })
   if rng.chance(0.3) {
-    expression = draw_expression(edit rng, known + ["forecast"], assumptions, 1)
-    formulas.push(Definition { name: "unused", expression })
+    names.known.push("forecast")
+    formulas.push(Definition { name: "unused", expression: draw_expression(edit rng, names, 1) })
   }
 
   formulas
 }
 
-// Only a number or one of the `assumptions` is an exponent, which keeps the powers small.
-fn draw_expression(edit rng: Rng, known: [Text], assumptions: [Text], depth: Int) -> Expression {
-  if depth == 0 { return draw_leaf(edit rng, known) }
-  parts = List.filled_by(4, _ => draw_expression(edit rng, known, assumptions, depth - 1))
+fn draw_expression(edit rng: Rng, names: Names, depth: Int) -> Expression {
+  if not names.for_previous.is_empty() and rng.chance(0.12) {
+    return :previous(pick(edit rng, names.for_previous), draw_expression(edit rng, names, depth))
+  }
+
+  if depth == 0 { return draw_leaf(edit rng, names.known) }
+  parts = List.filled_by(4, _ => draw_expression(edit rng, names, depth - 1))
   match rng.below(16) {
     0 => :infix(parts[0], "/", parts[1])
-    1 if rng.chance(0.3) => :infix(parts[0], "^", :name(pick(edit rng, assumptions)))
+    1 if rng.chance(0.3) => :infix(parts[0], "^", :name(pick(edit rng, names.assumptions)))
     1 => :infix(parts[0], "^", :number("{rng.between(-1, 3)}"))
     2 => :negated(parts[0])
     3..=4 => :extreme(pick(edit rng, ["min", "max"]), copy parts[..rng.between(2, 3)])
@@ -110,6 +124,7 @@ fn written(expression: Expression) -> Text {
     :extreme(function, parts) => "{function}({parts.map(part => written(part)).join(", ")})"
     :choice(left, symbol, right, if_so, if_not) =>
       "if({written(left)} {symbol} {written(right)}, {written(if_so)}, {written(if_not)})"
+    :previous(name, first) => "previous({name}, {written(first)})"
   }
 }
 
@@ -125,13 +140,13 @@ pub fn Budget.model_file(self) -> Text {
 }
 
 pub fn Budget.old_file(self) -> Text {
-  "assumption,{years[0]},{years[1]}\n"
+  "assumption,{years[0]},{years[1]},{years[2]}\n"
     + @inputs.map(input => "{input.name},{input.old_values.join(",")}\n").join("")
 }
 
 // Its rows and columns are the other way round from the old file's.
 pub fn Budget.new_file(self) -> Text {
-  "assumption,{years[1]},{years[0]}\n"
+  "assumption,{years[2]},{years[1]},{years[0]}\n"
     + @inputs.reversed()
       .map(input => "{input.name},{input.new_values.reversed().join(",")}\n")
       .join("")

@@ -540,9 +540,10 @@ fn run_budget(budget: Budget, options: Str) -> CommandResult {
   run_on(budget.model_file(), budget.old_file(), budget.new_file(), options)
 }
 
-test "reordering the causes of any budget changes nothing" (seed: u64) with scenarios {
+test "reordering the causes of any budget changes nothing" (seed: u64, may_look_back: Bool)
+    with scenarios {
   with_files(() => {
-    var budget = budgets.draw(seed), rng = random.new(seed)
+    var budget = budgets.draw(seed, may_look_back), rng = random.new(seed)
     first = run_budget(budget, "--decimals 1")
     expect first.exit_code <= 1
     for _ in 0..3 {
@@ -553,8 +554,8 @@ test "reordering the causes of any budget changes nothing" (seed: u64) with scen
 }
 
 // Returns the report's lines, without their padding.
-fn compare_with_plain_version(seed: u64, flag_above: u8) -> List<Text> {
-  budget = budgets.draw(seed)
+fn compare_with_plain_version(seed: u64, may_look_back: Bool, flag_above: u8) -> List<Text> {
+  budget = budgets.draw(seed, may_look_back)
   expected = plain_report.lines(budget, flag_above)
   run = run_budget(budget, "--exact --flag-above {flag_above}")
   expect run.stdout.lines().map(line => line.words().list().join(" ")) == expected
@@ -563,9 +564,14 @@ fn compare_with_plain_version(seed: u64, flag_above: u8) -> List<Text> {
   expected
 }
 
-test "a budget's report agrees with applying its causes in every order" (seed: u64, flag_above: u8)
-    with scenarios {
-  with_files(() => { _ = compare_with_plain_version(seed, flag_above) })
+test "a budget's report agrees with applying its causes in every order" (
+  seed: u64,
+  may_look_back: Bool,
+  flag_above: u8,
+) with scenarios {
+  with_files(() => {
+    _ = compare_with_plain_version(seed, may_look_back, flag_above)
+  })
 }
 
 test "200 budgets agree with the plain version, and between them have every kind of line"
@@ -573,7 +579,7 @@ test "200 budgets agree with the plain version, and between them have every kind
   with_files(() => {
     var lines = List<Text>()
     for seed in 0..200 {
-      lines.append(compare_with_plain_version(u64(seed), flag_above: 50))
+      lines.append(compare_with_plain_version(u64(seed), may_look_back: false, flag_above: 50))
     }
 
     for words in [
@@ -586,12 +592,35 @@ test "200 budgets agree with the plain version, and between them have every kind
   })
 }
 
+test "200 budgets that look back agree too, and have every kind of line that looking back adds"
+    with scenarios {
+  with_files(() => {
+    var lines = List<Text>()
+    for seed in 0..200 {
+      lines.append(compare_with_plain_version(u64(seed), may_look_back: true, flag_above: 50))
+    }
+
+    for words in [
+      "revised earlier, in 2028",
+      "revised earlier, in 2027, 2028",
+      "zero in 2027",
+      "zero in 2028",
+      "whole in 2027",
+    ] {
+      expect lines.any(line => line.contains(words))
+    }
+
+    expect lines.any(line => line.contains(" 0 x") and line.contains("revised earlier"))
+  })
+}
+
 test "an unchanged assumption counts for no more than a constant, whichever cause it's in" (
   seed: u64,
+  may_look_back: Bool,
 ) with scenarios {
   with_files(() => {
     // Each formula is multiplied by k, which stays at 3/2.
-    var budget = budgets.draw(seed)
+    var budget = budgets.draw(seed, may_look_back)
     for edit formula in budget.formulas {
       formula.expression = :infix(:name("k"), "*", formula.expression)
     }
@@ -600,7 +629,13 @@ test "an unchanged assumption counts for no more than a constant, whichever caus
     expected = run_budget(Budget { ..budget, formulas: [constant] + budget.formulas }, "--exact")
     expect expected.exit_code <= 1
     for cause in budget.causes {
-      input = Input { name: "k", cause, old_values: ["1.5", "3/2"], new_values: ["1.5", "150%"] }
+      input = Input {
+        name: "k",
+        cause,
+        old_values: ["1.5", "3/2", "1.5"],
+        new_values: ["1.50", "150%", "1.5"],
+      }
+
       run = run_budget(Budget { ..budget, inputs: budget.inputs + [input] }, "--exact")
       expect run.exit_code == expected.exit_code
 

@@ -2,16 +2,22 @@
 // shares with the command is reading and printing one number. Its lines aren't padded.
 import ./budgets { Budget, Input, years }
 import ./fraction { Fraction }
-import ./plain_formulas { Forecast, compare, difference, magnitude, number, product, sum }
+import ./plain_formulas {
+  Forecast, Mixed, compare, difference, is_carried, magnitude, number, product, sum,
+}
 
 // One year of a budget. A mixture is the sorted names of the causes that have their new values.
-data Year { budget: Budget, at: Int }
+data Year { budget: Budget, at: Int, forecasts: Map<List<Text>, Forecast> }
 
 pub fn lines(budget: Budget, flag_above: Int) -> List<Text> {
   var all = List<Text>()
   for at in 0..years.size {
     if at > 0 { all.push("") }
-    year = Year { budget, at }
+    forecasts = Map.of(
+      mixtures_of(budget),
+      mixture => (mixture, Mixed { budget, new_causes: mixture, at }.forecast()),
+    )
+    year = Year { budget, at, forecasts }
     all.append(year.withheld() else year.explained(flag_above))
   }
 
@@ -25,6 +31,15 @@ pub fn orders_of<T: Copy + Equal>(items: [T]) -> List<List<T>> {
   )
 }
 
+fn mixtures_of(budget: Budget) -> List<List<Text>> {
+  var mixtures = Set<List<Text>>()
+  for order in orders_of(budget.causes) {
+    for count in 0..=order.size { mixtures.add(order[..count].sorted()) }
+  }
+
+  mixtures.keys()
+}
+
 fn simplest_first(mixtures: [List<Text>]) -> List<List<Text>> {
   mixtures.sorted().sorted_by(mixture => mixture.size)
 }
@@ -34,9 +49,7 @@ fn Year.value(self, input: Input, mixture: [Text]) -> Text {
 }
 
 fn Year.try_forecast(self, mixture: [Text]) -> Forecast {
-  var values = Map.of(@budget.inputs, input => (input.name, number(@value(input, mixture))))
-  values["year"] = Fraction.whole(years[@at])
-  plain_formulas.forecast(@budget.formulas, values)
+  @forecasts.get(mixture.sorted()) else panic("every mixture was worked out")
 }
 
 fn Year.forecast(self, mixture: [Text]) -> Fraction {
@@ -44,19 +57,28 @@ fn Year.forecast(self, mixture: [Text]) -> Fraction {
   amount
 }
 
+fn is_revised(input: Input, at: Int) -> Bool {
+  compare(number(input.old_values[at]), number(input.new_values[at])) != 0
+}
+
 fn Year.revisions(self, cause: Str) -> List<Text> {
-  @budget.inputs_of(cause)
-    .filter(input => compare(number(input.old_values[@at]), number(input.new_values[@at])) != 0)
-    .map(input => "{input.name}: {input.old_values[@at]} to {input.new_values[@at]}")
+  var found = List<Text>()
+  for input in @budget.inputs_of(cause) {
+    if is_revised(input, @at) {
+      found.push("{input.name}: {input.old_values[@at]} to {input.new_values[@at]}")
+    }
+
+    earlier = List.filled_by(@at, at => at).filter(at => is_revised(input, at))
+    if is_carried(@budget, input.name) and not earlier.is_empty() {
+      found.push("{input.name}: revised earlier, in {earlier.map(at => "{years[at]}").join(", ")}")
+    }
+  }
+
+  found
 }
 
 fn Year.withheld(self) -> List<Text>? {
-  var mixtures = Set<List<Text>>()
-  for order in orders_of(@budget.causes) {
-    for count in 0..=order.size { mixtures.add(order[..count].sorted()) }
-  }
-
-  for mixture in simplest_first(mixtures.keys()) {
+  for mixture in simplest_first(@forecasts.keys()) {
     :undefined(why) = @try_forecast(mixture) else continue
     var report: List<Text> = ["{years[@at]}: withheld, because {why} in this mixture"]
     for cause in @budget.causes.sorted() {

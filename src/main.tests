@@ -6,6 +6,7 @@ import server/scenarios { CommandResult, read_file, run_command, start_command, 
 import ./budgets { Budget, Definition, Input }
 import ./mixtures { Averages, Mixtures, Undefined }
 import ./plain_report
+import ./written_out
 
 fn with_files(scene: fn()) {
   files = [
@@ -642,6 +643,55 @@ test "an unchanged assumption counts for no more than a constant, whichever caus
       // Only a withheld year's mixture mentions it.
       expect run.stdout.lines().filter(line => not line.contains(" k = "))
         == expected.stdout.lines()
+    }
+  })
+}
+
+fn report_by_year(budget: Budget) -> List<Text> {
+  run = run_budget(budget, "--exact")
+  expect run.exit_code <= 1
+  run.stdout.split_text("\n\n").map(block => block.trim() + "\n")
+}
+
+// A year's words and figures, less the reasons, which all start with x or are "unchanged".
+fn without_reasons(report: Str) -> List<Text> {
+  report.lines().flat_map(line => {
+    words = line.words().map(word => "{word}")
+    end = words.find_where(word => word.starts_with("x") or word == "unchanged") else words.size
+    copy words[..end]
+  })
+}
+
+test "a year's figures are those that come of writing the earlier years out in full" (seed: u64)
+    with scenarios {
+  with_files(() => {
+    budget = budgets.draw(seed, may_look_back: true)
+    reports = report_by_year(budget)
+    for at, report in reports {
+      in_full = report_by_year(written_out.up_to(at, budget))[at]
+
+      // Written out, an earlier year's formulas are this year's own, even if nothing reads them.
+      if reports[..=at].any(each => each.contains("withheld")) {
+        expect in_full.contains("withheld")
+      } else {
+        expect without_reasons(report) == without_reasons(in_full)
+      }
+    }
+  })
+}
+
+test "revising a later year never changes an earlier year's explanation" (seed: u64)
+    with scenarios {
+  with_files(() => {
+    var budget = budgets.draw(seed, may_look_back: true), rng = random.new(seed)
+    before = report_by_year(budget)
+    for at in reverse 1..budgets.years.size {
+      for edit input in budget.inputs {
+        input.old_values[at] = "{rng.between(-1, 2)}"
+        input.new_values[at] = "{rng.between(-1, 2)}"
+      }
+
+      expect report_by_year(budget)[..at] == before[..at]
     }
   })
 }

@@ -1,10 +1,14 @@
 #!/bin/sh
-# Runs the built program, $PROGRAM, on the example, and checks its output and its exit codes.
+# Runs the built program, $PROGRAM, on the examples, and checks its output and its exit codes.
 set -eu
 example=$(dirname "$0")/../example
 
 "$PROGRAM" "$example/housing.model" "$example/old.csv" "$example/new.csv" > out
 diff "$example/expected.txt" out
+
+meals=$example/compounding
+"$PROGRAM" "$meals/meals.model" "$meals/old.csv" "$meals/new.csv" > out
+diff "$meals/expected.txt" out
 
 code=0
 "$PROGRAM" "$example/housing.model" "$example/old.csv" missing.csv 2> err || code=$?
@@ -19,6 +23,13 @@ printf 'assumption,2027\nterm,3\n' > old
 printf 'assumption,2027\nterm,999999999999\n' > new
 (ulimit -t 5; "$PROGRAM" model old new > out)
 grep -q '2027: the forecast fell by 27.00' out
+
+# Nor is it worked out as a FIRST after the first year, in that year or when a later one looks back.
+printf 'cause Term: term\nforecast = previous(forecast, 3 ^ term)\n' > model
+printf 'assumption,2027,2028,2029\nterm,1,1,1\n' > old
+printf 'assumption,2027,2028,2029\nterm,2,999999999999,1\n' > new
+(ulimit -t 5; "$PROGRAM" model old new > out)
+grep -q '2029: the forecast rose by 6.00' out
 
 # The system kills Python in the second year, as it would if memory ran out.
 printf 'cause Term: term\nforecast = 3 ^ term\n' > model

@@ -91,7 +91,11 @@ fn parse_year(text: Str) -> Int? { Int.of(try text.to_u64()) }
 pub fn AssumptionSet.years(self) -> List<Int> { @by_year.keys() }
 pub fn AssumptionSet.covers(self, year: Int) -> Bool { @by_year.has(year) }
 
-pub fn AssumptionSet.first_year(self) -> Int { @years().min() else panic("a header has a year") }
+pub fn AssumptionSet.first_year(self) -> Int {
+  claim @by_year.has(result) and every year, _ in @by_year { result <= year }
+
+  @years().min() else panic("a header has a year")
+}
 
 // The earliest year from `start` on that the set lacks, though it covers a later one.
 pub fn AssumptionSet.first_gap(self, start: Int) -> Int? {
@@ -129,6 +133,8 @@ fn AssumptionSet.earlier_years(self, year: Int, model: Model) -> List<Int> {
 }
 
 pub fn past_of(year: Int, model: Model, old_set: AssumptionSet) -> Past {
+  claim result.years == if model.looks_back() { range_list(old_set.first_year(), year) } else { [] }
+
   Past {
     years: old_set.earlier_years(year, model),
     formulas: model.formulas.filter(each => model.carried.has(each.name)),
@@ -155,6 +161,25 @@ pub fn causes_in(
     every each in cause.assumptions {
       old_set.by_year.get(year)?.get(each.name) == each.old_value
         and new_set.by_year.get(year)?.get(each.name) == each.new_value
+    }
+  }
+
+  // A carried assumption has each year from the first up to this one, and any other has none.
+  claim every cause in result {
+    every each in cause.assumptions {
+      each.earlier.map(then => then.year)
+        == if model.carried.has(each.name) { range_list(old_set.first_year(), year) } else { [] }
+    }
+  }
+
+  // Those values aren't swapped either, and none comes from this year or a later one.
+  claim every cause in result {
+    every each in cause.assumptions {
+      every then in each.earlier {
+        then.year < year
+          and old_set.by_year.get(then.year)?.get(each.name)?.number == then.old_number
+          and new_set.by_year.get(then.year)?.get(each.name)?.number == then.new_number
+      }
     }
   }
 
@@ -185,4 +210,33 @@ fn values_in(
     old_number: old_set.value(name, year).number,
     new_number: new_set.value(name, year).number,
   })
+}
+
+spec fn agree_up_to(last: Int, a: AssumptionSet, b: AssumptionSet) -> Bool {
+  every year: Int {
+    year > last or identical(a.by_year.get(year), b.by_year.get(year))
+  }
+}
+
+// Revising, adding or dropping a later year changes nothing that a year is explained from.
+pub proof fn later_years_are_ignored(
+  year: Int,
+  model: Model,
+  old_set: AssumptionSet,
+  new_set: AssumptionSet,
+  other_old: AssumptionSet,
+  other_new: AssumptionSet,
+) {
+  require old_set.covers(year), new_set.covers(year)
+  require agree_up_to(year, old_set, other_old), agree_up_to(year, new_set, other_new)
+
+  claim if past_of(year, model, old_set) returns past
+      and past_of(year, model, other_old) returns other {
+    past == other
+  }
+
+  claim if causes_in(year, model, old_set, new_set) returns causes
+      and causes_in(year, model, other_old, other_new) returns others {
+    causes == others
+  }
 }

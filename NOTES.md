@@ -39,7 +39,8 @@ None.
 - A flag goes by the exact figures, so a cause can be starred though its effects all print as 0.00.
 - Each figure is rounded to the nearest, and what that leaves over has a line of its own.
 - The work has no limit. Dozens of revised causes, or a power such as `2 ^ 10 ^ 30`, run until
-  they're interrupted or memory runs out.
+  they're interrupted or memory runs out. A year works out the carried formulas of every earlier
+  year, even of one that was withheld, so such a power there holds up the later years too.
 - Any power that isn't whole is undefined, even `4 ^ 0.5`.
 - In a set, `1/3%` is a third of a percent. In a formula, it's 1 divided by 3%.
 - The heading's change is the difference of the two printed forecasts, so it can be one last digit

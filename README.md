@@ -43,6 +43,10 @@ second, and one with 18 about half a minute. If the causes all feed a divisor, t
 grow too, and each cause can make it four times slower. Discounting over 30 years at such a rate
 takes a few seconds with 10 causes, and a minute with 12.
 
+A model that looks back works out the earlier years again for each year, so its time grows with the
+square of their number. If ten revised causes all feed one index, ten years take about four seconds,
+and thirty take half a minute.
+
 ## The files
 **The model** puts each assumption in one cause, and then gives the formulas. The one named
 `forecast` is explained.
@@ -60,8 +64,8 @@ takes a few seconds with 10 causes, and a minute with 12.
     forecast = households * 12 * (subsidy + admin_fee) / 1000000
 
 A formula can use `year`, the assumptions and formulas above it, `+ - * / ^`, parentheses,
-`min(a, b, …)`, `max(a, b, …)` and `if(a < b, c, d)`, which compares by `< <= = <> >= >`. It can
-go on over several lines.
+`min(a, b, …)`, `max(a, b, …)`, `previous(NAME, FIRST)` and `if(a < b, c, d)`, which compares by
+`< <= = <> >= >`. It can go on over several lines.
 
 **The old and the new assumptions** are CSV files, with a row for each assumption and a column for
 each year. A number is written as `1250`, `-0.5`, `2.5%` or `1/3`.
@@ -70,19 +74,53 @@ each year. A number is written as `1250`, `-0.5`, `2.5%` or `1/3`.
     rent,1150,1200,1240
     admin_fee,80,80,82
 
+## Using the year before
+`previous(NAME, FIRST)` is the value that NAME had in the year before. NAME is any assumption or
+formula, even the one being defined or one below it. FIRST is an expression that stands in for that
+value in the first year. So this compounds:
+
+    index = previous(index, 1) * (1 + inflation)
+
+A cause is old in every year or new in every year, so a revision can contribute long after it's
+made. In this example, inflation is revised only for 2027 and 2028:
+
+    cd example/compounding
+    ../../tmp/main meals.model old.csv new.csv
+
+It's still the largest cause in the last year:
+
+    2029: the forecast rose by 27.34
+      Old forecast  389.68
+        Prices      +19.52  inflation: revised earlier, in 2027, 2028
+        Caseload     +7.83  pupils: 510000 to 520000
+        (rounding)   -0.01
+      New forecast  417.02
+
+Earlier revisions are listed only for a *carried* assumption: one that's a NAME, or that a formula
+which is a NAME mentions, directly or through other formulas. Both sets have to begin in the same
+year, and neither may skip one. A year that reads an undefined value from an earlier one is withheld
+too, and names the formula and year where the trouble began.
+
 ## What's proved, checked and tested
 **Checked on every run:** the contributions add exactly to the change in the forecast. It's proved
 that Python's figures are refused just when they fail this check or leave out a revised cause.
 
 **Proved:**
 - No two causes of a model have the same name. Each gets its own assumptions' values for the year,
-  the old from the old set and the new from the new.
-- To explain a year, Python is asked once, with the formulas, the year and the causes that were
-  given. It gets the causes in the same order, however they were ordered.
+  the old from the old set and the new from the new. A carried assumption gets those of each earlier
+  year too, and any other gets none. Finding which are carried is only tested.
+- The values and the earlier years that are gathered for a year stay the same, whatever the sets say
+  about later years.
+- The search for a gap in a set's years finds the earliest, if there's one. Refusing the sets for it
+  is only tested.
+- To explain a year, Python is asked once, with the formulas, the year, the earlier years and the
+  causes that were given. It gets the causes in the same order, however they were ordered.
 - An explanation's forecasts are Python's own. So are each revised cause's contribution, its lowest
   and highest effects, and the causes that those come after.
-- A cause whose assumptions have the same old and new values contributes zero, and isn't flagged.
-  An unchanged assumption in a revised cause is never listed among its revisions.
+- A cause whose assumptions have the same old and new values, in the year and in any earlier ones
+  that they carry, contributes zero and isn't flagged. Only such a cause is called "unchanged".
+- In a revised cause, an assumption gets a line just if it's revised in the year, and then another
+  just if it's carried and was revised earlier. So an unchanged one is never listed.
 - A year is withheld just when Python reports an undefined mixture, and that mixture is the one
   that the report is given to show.
 - Each forecast and contribution is rounded to the nearest, and with the rounding line they add up.
@@ -98,10 +136,13 @@ The proofs say nothing of what Python works out. They start once the files are r
 year's rows and notes, or its mixture, before those are laid out as text.
 
 **Only tested:**
-- All that Python does: evaluating the formulas, finding undefined mixtures, and finding each
-  cause's average, lowest and highest effect. Whole `--exact` reports are compared with a plain
-  version that tries every order (src/plain_report.tests). That's done on generated budgets of up to
-  five causes, with grouped assumptions, fractions and formulas that use other formulas.
+- All that Python does: evaluating the formulas, in earlier years too, finding undefined mixtures
+  and where their trouble began, and finding each cause's average, lowest and highest effect. Whole
+  `--exact` reports are compared with a plain version that tries every order
+  (src/plain_report.tests). That's done on generated budgets of three years and up to five causes,
+  with grouped assumptions, fractions, and formulas that use other formulas or look back.
+- That a year's figures are those that come of writing the earlier years out in full
+  (src/written_out.tests), and that its whole report stays the same when later years are revised.
 - That an unchanged assumption adds nothing to a revised cause. On such budgets, it gives the same
   figures in any cause as a constant in its place does.
 - That the whole output stays the same when the causes are reordered.

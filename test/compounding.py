@@ -28,7 +28,8 @@ command = [os.environ["PROGRAM"], "model", "old", "new", "--exact"]
 blocks = subprocess.run(command, check=True, capture_output=True, text=True).stdout.split("\n\n")
 
 for year, block in zip(YEARS, blocks, strict=True):
-    old, new = (1000 * Fraction(each) ** ((year - 2026) * len(CAUSES)) for each in ["1.002", "1.0031"])
+    factors = (year - 2026) * len(CAUSES)
+    old, new = (1000 * Fraction(each) ** factors for each in ["1.002", "1.0031"])
     rows = [line.split() for line in block.splitlines()]
     shares = [Fraction(row[1]) for row in rows if row[0].startswith("C")]
     assert rows[0][0] == f"{year}:" and Fraction(rows[0][-1]) == new - old, year

@@ -1,7 +1,9 @@
 # Notes
 
 ## Open questions
-None.
+- What should `--total` print if one of its years is withheld? The ticket doesn't say. That year has
+  no figures, and a sum of the others could be quoted as the cost of the whole window. So for now the
+  total is withheld too, and names those years.
 
 ## Rules that must always hold
 1. The contributions add exactly to the change in the forecast, and the printed column adds up too.
@@ -17,6 +19,8 @@ None.
 7. An explained year's figures are those that come of writing the earlier years out in full, with
    each assumption's values for all those years in its one cause.
 8. Revising a later year never changes an earlier year's explanation.
+9. Each figure in the total is the exact sum of that figure over the years, before it's rounded.
+10. Asking for a total changes nothing that's printed for any year.
 
 ## Other rules
 - A mixture is made of whole causes: a cause's assumptions are all old or all new, in every year. So
@@ -67,3 +71,7 @@ None.
 - A year with 16 or more revised causes gets a warning on standard error, and is still worked out.
 - If Python crashes or runs out of memory, the years already printed stand, and no later one is
   tried. The crash's details go to standard error, and then a line that names the year.
+- The total's heading counts the years that both sets cover, so with gaps it can be "3 years, 2027 to
+  2035". The total comes last, even after years that aren't compared. A report that stops has none.
+- In the total, a cause is "unchanged" only if it is in every year, so revisions that cancel out get
+  a bare zero. It's starred just if it's starred in some year, and its note lists those years.

@@ -1,12 +1,12 @@
-// An explanation's figures, rounded for printing in a column that a reader can add up.
+// A table's figures, rounded for printing in a column that a reader can add up.
 import big { Integer }
-import ./explanation { Explanation }
+import ./figures { Figures }
 import ./fraction { Positive }
 
 // Each figure is a count of the smallest step that's printed, such as a cent.
 pub data Column {
   old_forecast: Integer,
-  amounts: List<Integer>,  // One for each of the explanation's contributions.
+  amounts: List<Integer>,  // One for each of the contributions.
   rounding: Integer,
   new_forecast: Integer,
 }
@@ -31,7 +31,7 @@ pub fn round(units: Integer, denominator: Positive, scale: Positive) -> Integer 
 }
 
 // `scale` is the number of steps in 1, such as 100 for cents.
-pub fn Column.of(exact: Explanation, scale: Positive) -> Column {
+pub fn Column.of(exact: Figures, scale: Positive) -> Column {
   // The column adds up.
   claim result.old_forecast.value()
       + result.amounts.sum(amount => amount.value())
@@ -41,22 +41,22 @@ pub fn Column.of(exact: Explanation, scale: Positive) -> Column {
   // No figure was nudged to make it add up.
   claim is_nearest(result.old_forecast, scale, exact.old_forecast, exact.denominator)
   claim is_nearest(result.new_forecast, scale, exact.new_forecast, exact.denominator)
-  claim result.amounts.size == exact.contributions.size
+  claim result.amounts.size == exact.amounts.size
   claim every at, amount in result.amounts {
-    is_nearest(amount, scale, exact.contributions[at].amount, exact.denominator)
+    is_nearest(amount, scale, exact.amounts[at], exact.denominator)
   }
 
   // The rounding line can't hide real money: it's at most half a step for each other line.
-  claim 2 * result.rounding.value().abs() <= exact.contributions.size + 2
+  claim 2 * result.rounding.value().abs() <= exact.amounts.size + 2
 
-  // At the explanation's own scale, the contributions add up with nothing left over.
+  // At the figures' own scale, the contributions add up with nothing left over.
   claim if scale == exact.denominator { result.rounding.value() == 0 }
 
   old_forecast = round(exact.old_forecast, exact.denominator, scale)
   new_forecast = round(exact.new_forecast, exact.denominator, scale)
   spec denominator = exact.denominator.value()
   var amounts = List<Integer>(), total = Integer.from_int(0)
-  for at, contribution in exact.contributions {
+  for at, contribution in exact.amounts {
     invariant amounts.size == at and total.value() == amounts.sum(amount => amount.value())
     invariant if scale == exact.denominator { total.value() == exact_total(exact, at) }
 
@@ -64,7 +64,7 @@ pub fn Column.of(exact: Explanation, scale: Positive) -> Column {
     invariant 2 * (total.value() * denominator - exact_total(exact, at) * scale.value()).abs()
       <= at * denominator
 
-    amount = round(contribution.amount, exact.denominator, scale)
+    amount = round(contribution, exact.denominator, scale)
     total = total.add(amount)
     amounts.push(amount)
   }
@@ -78,14 +78,14 @@ pub fn Column.of(exact: Explanation, scale: Positive) -> Column {
     exact.new_forecast.value(),
     denominator,
     scale.value(),
-    exact.contributions.size,
+    exact.amounts.size,
   )
   Column { old_forecast, amounts, rounding, new_forecast }
 }
 
 // The total of the first `count` contributions.
-spec fn exact_total(exact: Explanation, count: Int) -> Int {
-  exact.contributions[..count].sum(each => each.amount.value())
+spec fn exact_total(exact: Figures, count: Int) -> Int {
+  exact.amounts[..count].sum(amount => amount.value())
 }
 
 // If each end is off by at most half a step, and the total between them by at most `count` halves,

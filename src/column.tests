@@ -1,3 +1,4 @@
+import ./explanation
 import ./mixtures { Past }
 import ./samples { forecast, single }
 
@@ -6,7 +7,7 @@ fn in_cents(text: Str) -> Text {
   causes = [single("a", "0", "1"), single("b", "0", "1")]
   :explained(exact) =
     explanation.explain(forecast(text), 2030, Past {}, causes) else panic("it was withheld")
-  column = Column.of(exact, Integer.from_int(100))
+  column = Column.of(Figures.of(exact), Integer.from_int(100))
   "{column.old_forecast} {column.amounts} {column.rounding} {column.new_forecast}"
 }
 

@@ -4,6 +4,7 @@ import unicode
 import ./cause { Assumption, Cause, is_unchanged, was_never_revised }
 import ./column { Column }
 import ./explanation { Contribution, Explanation }
+import ./figures { Figures }
 import ./fraction { Positive, are_equal }
 import ./mixtures { Effect, Undefined }
 import ./notation { Notation }
@@ -12,9 +13,11 @@ import ./notation { Notation }
 data Row { label: Text, figure: Integer, revisions: List<Text> }
 
 pub fn explained(year: Int, exact: Explanation, notation: Notation, flag_above: Size) -> Text {
+  spec order = largest_first(Figures.of(exact))
+
   // Each cause has one row, which is starred just if the cause depends heavily on the others.
   claim before lay_out(_, rows, _, _) {
-    rows.size == exact.contributions.size and every place, at in largest_first(exact) {
+    rows.size == exact.contributions.size and every place, at in order {
       is_label_for(rows[place].label, exact.contributions[at], flag_above)
     }
   }
@@ -22,7 +25,7 @@ pub fn explained(year: Int, exact: Explanation, notation: Notation, flag_above: 
   // Just those causes get a note.
   claim before lay_out(_, _, notes, _) {
     notes
-      == largest_first(exact)
+      == order
         .map(at => exact.contributions[at])
         .filter(each => each.depends_heavily(flag_above))
         .map(each => flag_note(each, exact.denominator, notation))
@@ -30,7 +33,7 @@ pub fn explained(year: Int, exact: Explanation, notation: Notation, flag_above: 
 
   // Each row has its own cause's revisions, and its own figure from the column that adds up.
   claim before lay_out(shown, rows, _, _) {
-    shown == Column.of(exact, notation.scale()) and every place, at in largest_first(exact) {
+    shown == Column.of(Figures.of(exact), notation.scale()) and every place, at in order {
       rows[place].figure == shown.amounts[at]
         and rows[place].revisions == revisions(exact.contributions[at].cause)
     }
@@ -42,9 +45,10 @@ pub fn explained(year: Int, exact: Explanation, notation: Notation, flag_above: 
   // The report ends with those rows and notes. How they're laid out is only tested.
   claim any lay_out(_, _, _, _) returned text { result.ends_with(text) }
 
-  figures = Column.of(exact, notation.scale())
+  figures = Figures.of(exact)
+  rounded = Column.of(figures, notation.scale())
   var rows = List<Row>(), notes = List<Text>()
-  for at in largest_first(exact) {
+  for at in largest_first(figures) {
     contribution = exact.contributions[at]
     is_flagged = contribution.depends_heavily(flag_above)
     if is_flagged {
@@ -52,11 +56,11 @@ pub fn explained(year: Int, exact: Explanation, notation: Notation, flag_above: 
     }
 
     label = "{if is_flagged { "*" } else { " " }} {contribution.cause.name}"
-    rows.push(Row { label, figure: figures.amounts[at], revisions: revisions(contribution.cause) })
+    rows.push(Row { label, figure: rounded.amounts[at], revisions: revisions(contribution.cause) })
   }
 
-  "{year}: the forecast {movement(exact, figures, notation)}\n"
-    + lay_out(figures, rows, notes, notation)
+  "{year}: the forecast {movement(figures, rounded, notation)}\n"
+    + lay_out(rounded, rows, notes, notation)
 }
 
 spec fn is_label_for(label: Text, contribution: Contribution, flag_above: Size) -> Bool {
@@ -108,7 +112,7 @@ fn as_list_item(name: Str) -> Text {
 }
 
 // The change is the one between the printed forecasts, so that the column adds up to it.
-fn movement(exact: Explanation, figures: Column, notation: Notation) -> Text {
+fn movement(exact: Figures, figures: Column, notation: Notation) -> Text {
   change = figures.new_forecast.sub(figures.old_forecast)
   if exact.new_forecast == exact.old_forecast {
     "didn't move"
@@ -120,12 +124,12 @@ fn movement(exact: Explanation, figures: Column, notation: Notation) -> Text {
 }
 
 // Returns the contributions' positions. Those of the same size stay in order of name.
-fn largest_first(exact: Explanation) -> List<Int> {
-  claim is_permutation(result, range_list(0, exact.contributions.size))
-  claim result.size == exact.contributions.size
-  claim every at in result { 0 <= at < exact.contributions.size }
+fn largest_first(exact: Figures) -> List<Int> {
+  claim is_permutation(result, range_list(0, exact.amounts.size))
+  claim result.size == exact.amounts.size
+  claim every at in result { 0 <= at < exact.amounts.size }
 
-  sizes = exact.contributions.map(each => each.amount.abs())
+  sizes = exact.amounts.map(amount => amount.abs())
   var order = List.filled_by(sizes.size, at => at)
   order.sort_with((a, b) => sizes[a].compare(sizes[b]) > 0)
   order

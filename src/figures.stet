@@ -25,3 +25,31 @@ pub fn Figures.of(year: Explanation) -> Figures {
     amounts: year.contributions.map(each => each.amount),
   }
 }
+
+fn Figures.plus(self, other: Figures) -> Figures {
+  require @amounts.size == other.amounts.size
+
+  (mine, theirs) = (@denominator, other.denominator)
+  Figures {
+    denominator: mine.mul(theirs),
+    old_forecast: add_over(@old_forecast, mine, other.old_forecast, theirs),
+    new_forecast: add_over(@new_forecast, mine, other.new_forecast, theirs),
+    amounts: List.filled_by(
+      @amounts.size,
+      at => add_over(@amounts[at], mine, other.amounts[at], theirs),
+    ),
+  }
+}
+
+// Returns a/b + c/d, as a count of 1/(b * d).
+fn add_over(a: Integer, b: Positive, c: Integer, d: Positive) -> Integer { a.mul(d).add(c.mul(b)) }
+
+// A year's denominator can have many thousands of digits. Adding half of the years to the other
+// half is then far quicker than a running total, or than finding their least common multiple.
+pub fn Figures.sum(years: [Figures]) -> Figures {
+  require not years.is_empty(), years.all(year => year.amounts.size == years[0].amounts.size)
+
+  if years is [only] { return only }
+  half = years.size / 2
+  Figures.sum(years[..half]).plus(Figures.sum(years[half..]))
+}

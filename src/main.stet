@@ -1,18 +1,21 @@
 // forecast-moved MODEL OLD NEW
 //
-// Reads the three files, and prints each year's explanation as soon as it's worked out.
+// Reads the three files, and prints each year's explanation as soon as it's worked out, and then
+// their total if it's asked for.
 import cli
 import io
 import system
 import tasks
 import ./assumptions { AssumptionSet }
 import ./cause { Cause }
-import ./explanation { Explanation }
+import ./explanation { Finding }
 import ./formula { Formula }
+import ./fraction { Positive }
 import ./mixtures { Past }
 import ./model { Model }
 import ./notation { Notation }
 import ./report
+import ./total { Summary, Total }
 
 // Divides the change in a budget forecast among its revised assumptions. MODEL has the causes and
 // the formulas. OLD and NEW are CSV files, with a row for each assumption and a column for each
@@ -24,6 +27,7 @@ data Options {
   decimals: u8 = 2,       // round the figures to N decimal places
   exact: Bool,            // print the figures as fractions, with no rounding
   flag_above: Size = 50,  // flag a cause whose effects span more than this share of their average
+  total: Bool,            // end with the total of the years that both sets cover
 }
 
 Options is cli.Cli {
@@ -34,8 +38,8 @@ Options is cli.Cli {
   flag_above as "--flag-above PERCENT"
 }
 
-fn Options.notation(self, explanation: Explanation) -> Notation {
-  if @exact { :fractions(explanation.denominator) } else { :decimals(@decimals) }
+fn Options.notation(self, denominator: Positive) -> Notation {
+  if @exact { :fractions(denominator) } else { :decimals(@decimals) }
 }
 
 table Exit   | code: u8 {
@@ -107,7 +111,7 @@ fn print_year(
   past: Past,
   causes: [Cause],
   options: Options,
-) -> Exit {
+) -> Finding {
   proved require causes.all_distinct(cause => cause.name)
 
   // What's reported is what was found for this year, with the user's threshold for a flag.
@@ -138,7 +142,7 @@ fn print_year(
   // That report is printed, and nothing else is.
   claim print.calls.size <= 1
   claim if succeeds {
-    if result is :withheld {
+    if result is :withheld(_) {
       last report.withheld returned text and print(text) returned _
     } else {
       last report.explained returned text and print(text) returned _
@@ -155,14 +159,21 @@ fn print_year(
   }
 
   match finding {
-    :explained(exact) => {
-      print(report.explained(year, exact, options.notation(exact), options.flag_above))
-      :explained
-    }
-    :withheld(mixture) => {
-      print(report.withheld(year, causes, mixture))
-      :withheld
-    }
+    :explained(exact) =>
+      print(report.explained(year, exact, options.notation(exact.denominator), options.flag_above))
+    :withheld(mixture) => print(report.withheld(year, causes, mixture))
+  }
+
+  finding
+}
+
+// Each of the years has a summary, or else is withheld.
+fn print_total(years: [Int], summaries: [Summary], withheld_years: [Int], options: Options) {
+  if withheld_years.is_empty() {
+    exact = Total.of(summaries)
+    print(report.totaled(exact, options.notation(exact.figures.denominator)))
+  } else {
+    print(report.total_withheld(years, withheld_years))
   }
 }
 
@@ -171,11 +182,12 @@ fn run(options: Options) -> Exit {
   old_set = read_assumptions(options.old_set, model)
   new_set = read_assumptions(options.new_set, model)
   if model.looks_back() { check_for_gaps(options, old_set, new_set) }
-  if not old_set.years().any(year => new_set.covers(year)) {
+  shared_years = old_set.years().filter(year => new_set.covers(year)).sorted()
+  if shared_years.is_empty() {
     fail bad_input("{options.old_set} and {options.new_set} have no year in common")
   }
 
-  var exit = Exit.explained
+  var summaries = List<Summary>(), withheld_years = List<Int>()
   for index, year in Set.of(old_set.years() + new_set.years()).keys().sorted() {
     if index > 0 { print("\n") }
     if not (old_set.covers(year) and new_set.covers(year)) {
@@ -188,16 +200,26 @@ fn run(options: Options) -> Exit {
     warn_if_slow(year, causes)
 
     // If Python runs out of memory or is killed, the call to it panics.
-    outcome = tasks.isolated(
+    finding = tasks.isolated(
       () => print_year(model.formulas, year, past, causes, options)
     ) catch tasks.StopReport(_) {
       fail stopped_at(year, "the calculation crashed, perhaps for lack of memory")
     }
 
-    if outcome is :withheld { exit = :withheld }
+    match finding {
+      :explained(exact) => if options.total {
+        summaries.push(Summary.of(year, exact, options.flag_above))
+      }
+      :withheld(_) => withheld_years.push(year)
+    }
   }
 
-  exit
+  if options.total {
+    print("\n")
+    print_total(shared_years, summaries, withheld_years, options)
+  }
+
+  if withheld_years.is_empty() { :explained } else { :withheld }
 }
 
 fn main() -> u8 {

@@ -695,3 +695,114 @@ test "revising a later year never changes an earlier year's explanation" (seed: 
     }
   })
 }
+
+const product_model = """
+  cause Prices: price
+  cause Caseload: people
+  cause Policy: share
+  forecast = price * people * share
+  """
+
+test "a total follows the years" with scenarios {
+  old_set = "assumption,2027,2028,2029\nprice,10,10,10\npeople,100,100,100\nshare,50%,50%,50%\n"
+  new_set = "assumption,2027,2028,2029\nprice,12,11,10\npeople,100,110,130\nshare,50%,50%,0.5\n"
+  stdout = """
+    2027: the forecast rose by 100.00
+      Old forecast   500.00
+        Prices      +100.00  price: 10 to 12
+        Caseload       0.00  unchanged
+        Policy         0.00  unchanged
+      New forecast   600.00
+
+    2028: the forecast rose by 105.00
+      Old forecast  500.00
+        Caseload    +52.50  people: 100 to 110
+        Prices      +52.50  price: 10 to 11
+        Policy        0.00  unchanged
+      New forecast  605.00
+
+    2029: the forecast rose by 150.00
+      Old forecast   500.00
+        Caseload    +150.00  people: 100 to 130
+        Policy         0.00  unchanged
+        Prices         0.00  unchanged
+      New forecast   650.00
+
+    Total of 3 years, 2027 to 2029: the forecast rose by 355.00
+      Old forecast  1,500.00
+        Caseload     +202.50
+        Prices       +152.50
+        Policy          0.00  unchanged
+      New forecast  1,855.00
+
+    """
+
+  with_files(() => {
+    expect run_on(product_model, old_set, new_set, "--total") == CommandResult { stdout }
+  })
+}
+
+test "a total's notes list the years in which each cause is starred" with scenarios {
+  old_set = "assumption,2027,2028,2029\nprice,10,10,10\npeople,100,100,100\nshare,1,1,1\n"
+  new_set = "assumption,2027,2028,2029\nprice,11,11,20\npeople,105,200,300\nshare,1,1,1\n"
+  stdout = """
+    2027: the forecast rose by 155.00
+      Old forecast  1,000.00
+        Prices       +102.50  price: 10 to 11
+        Caseload      +52.50  people: 100 to 105
+        Policy          0.00  unchanged
+      New forecast  1,155.00
+
+    2028: the forecast rose by 1,200.00
+      Old forecast   1,000.00
+        Caseload    +1,050.00  people: 100 to 200
+      * Prices        +150.00  price: 10 to 11
+        Policy           0.00  unchanged
+      New forecast   2,200.00
+      * Prices depends heavily on the other causes. Its effect ranges between:
+          +100.00  if applied first
+          +200.00  if applied after Caseload
+
+    2029: the forecast rose by 5,000.00
+      Old forecast   1,000.00
+      * Caseload    +3,000.00  people: 100 to 300
+      * Prices      +2,000.00  price: 10 to 20
+        Policy           0.00  unchanged
+      New forecast   6,000.00
+      * Caseload depends heavily on the other causes. Its effect ranges between:
+          +2,000.00  if applied first
+          +4,000.00  if applied after Prices
+      * Prices depends heavily on the other causes. Its effect ranges between:
+          +1,000.00  if applied first
+          +3,000.00  if applied after Caseload
+
+    Total of 3 years, 2027 to 2029: the forecast rose by 6,355.00
+      Old forecast   3,000.00
+      * Caseload    +4,102.50
+      * Prices      +2,252.50
+        Policy           0.00  unchanged
+      New forecast   9,355.00
+      * Caseload depends heavily on the other causes in 2029.
+      * Prices depends heavily on the other causes in 2028, 2029.
+
+    """
+
+  with_files(() => {
+    expect run_on(product_model, old_set, new_set, "--total") == CommandResult { stdout }
+  })
+}
+
+test "a total is withheld if any of its years is" with scenarios {
+  model = "cause A: a\nforecast = 1 / a"
+  old_set = "assumption,2026,2027,2028,2029\na,0,1,1,1"
+  (new_set, total) = each(
+    ("year,2027,2028,2029\na,2,0,2", "3 years, 2027 to 2029: withheld, because 2028 is"),
+    ("year,2029,2028,2027\na,0,2,0", "3 years, 2027 to 2029: withheld, because 2027, 2029 are"),
+    ("year,2026,2030\na,1,1", "1 year, 2026: withheld, because 2026 is"),
+  )
+
+  with_files(() => {
+    stdout = run_on(model, old_set, new_set).stdout + "\nTotal of {total} withheld\n"
+    expect run_on(model, old_set, new_set, "--total") == CommandResult { exit_code: 1, stdout }
+  })
+}

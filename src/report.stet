@@ -1,4 +1,4 @@
-// What's printed for one year.
+// What's printed for one year, and for the total of the years.
 import big { Integer }
 import unicode
 import ./cause { Assumption, Cause, is_unchanged, was_never_revised }
@@ -8,8 +8,9 @@ import ./figures { Figures }
 import ./fraction { Positive, are_equal }
 import ./mixtures { Effect, Undefined }
 import ./notation { Notation }
+import ./total { CauseInTotal, Total }
 
-// A row of a year's table. It takes a line for each of its revisions.
+// A row of a table. It takes a line for each of its revisions, or one line if it has none.
 data Row { label: Text, figure: Integer, revisions: List<Text> }
 
 pub fn explained(year: Int, exact: Explanation, notation: Notation, flag_above: Size) -> Text {
@@ -55,7 +56,7 @@ pub fn explained(year: Int, exact: Explanation, notation: Notation, flag_above: 
       notes.push(flag_note(contribution, exact.denominator, notation))
     }
 
-    label = "{if is_flagged { "*" } else { " " }} {contribution.cause.name}"
+    label = label_for(contribution.cause.name, is_flagged)
     rows.push(Row { label, figure: rounded.amounts[at], revisions: revisions(contribution.cause) })
   }
 
@@ -68,18 +69,48 @@ spec fn is_label_for(label: Text, contribution: Contribution, flag_above: Size) 
   if contribution.depends_heavily(flag_above) { label == "* {name}" } else { label == "  {name}" }
 }
 
+fn label_for(name: Str, is_starred: Bool) -> Text { "{if is_starred { "*" } else { " " }} {name}" }
+
+pub fn totaled(exact: Total, notation: Notation) -> Text {
+  rounded = Column.of(exact.figures, notation.scale())
+  var rows = List<Row>(), notes = List<Text>()
+  for at in largest_first(exact.figures) {
+    cause = exact.causes[at]
+    is_starred = not cause.starred_in.is_empty()
+    if is_starred { notes.push(years_note(cause)) }
+    rows.push(Row {
+      label: label_for(cause.name, is_starred),
+      figure: rounded.amounts[at],
+      revisions: if cause.is_revised { [] } else { ["unchanged"] },
+    })
+  }
+
+  "{total_of(exact.years)}: the forecast {movement(exact.figures, rounded, notation)}\n"
+    + lay_out(rounded, rows, notes, notation)
+}
+
+// A sum of just the other years could be quoted as the cost of them all.
+pub fn total_withheld(years: [Int], withheld_years: [Int]) -> Text {
+  verb = if withheld_years.size == 1 { "is" } else { "are" }
+  "{total_of(years)}: withheld, because {listed(withheld_years)} {verb} withheld\n"
+}
+
+fn total_of(years: [Int]) -> Text {
+  if years is [only] { return "Total of 1 year, {only}" }
+  "Total of {years.size} years, {years[0]} to {years[years.size - 1]}"
+}
+
+fn years_note(cause: CauseInTotal) -> Text {
+  "* {cause.name} depends heavily on the other causes in {listed(cause.starred_in)}.\n"
+}
+
+fn listed(years: [Int]) -> Text { years.map(year => "{year}").join(", ") }
+
 fn lay_out(figures: Column, rows: [Row], notes: [Text], notation: Notation) -> Text {
   var cells: List<List<Text>> = [["Old forecast", notation.plain(figures.old_forecast)]]
   for row in rows {
-    for line, revision in row.revisions {
-      cells.push(
-        if line == 0 {
-          [row.label, notation.signed(row.figure), revision]
-        } else {
-          ["", "", revision]
-        }
-      )
-    }
+    cells.push([row.label, notation.signed(row.figure)] + row.revisions.first_items(1))
+    for line in 1..row.revisions.size { cells.push(["", "", row.revisions[line]]) }
   }
 
   if not figures.rounding.is_zero() {
@@ -136,7 +167,7 @@ fn largest_first(exact: Figures) -> List<Int> {
 }
 
 fn revisions(cause: Cause) -> List<Text> {
-  // Without a line, the cause's figure would be missing from the column.
+  // In a year, a cause's figure always has something beside it.
   claim not result.is_empty()
 
   claim if is_unchanged(cause) {
@@ -174,8 +205,7 @@ fn describe_revision(assumption: Assumption) -> Text {
 }
 
 fn describe_earlier_revisions(assumption: Assumption) -> Text {
-  years = assumption.years_revised_earlier().map(year => "{year}")
-  "{assumption.name}: revised earlier, in {years.join(", ")}"
+  "{assumption.name}: revised earlier, in {listed(assumption.years_revised_earlier())}"
 }
 
 pub fn withheld(year: Int, causes: [Cause], mixture: Undefined) -> Text {

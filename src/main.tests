@@ -806,3 +806,237 @@ test "a total is withheld if any of its years is" with scenarios {
     expect run_on(model, old_set, new_set, "--total") == CommandResult { exit_code: 1, stdout }
   })
 }
+
+test "a total can be printed in fractions" with scenarios {
+  old_set = "assumption,2027,2028\nprice,1,1\npeople,1,1\nshare,1,1\n"
+  new_set = "assumption,2027,2028\nprice,2/3,6/7\npeople,1,4/5\nshare,1,1\n"
+  stdout = """
+    2027: the forecast fell by 1/3
+      Old forecast     1
+        Prices      -1/3  price: 1 to 2/3
+        Caseload       0  unchanged
+        Policy         0  unchanged
+      New forecast   2/3
+
+    2028: the forecast fell by 11/35
+      Old forecast       1
+        Caseload    -13/70  people: 1 to 4/5
+        Prices       -9/70  price: 1 to 6/7
+        Policy           0  unchanged
+      New forecast   24/35
+
+    Total of 2 years, 2027 to 2028: the forecast fell by 68/105
+      Old forecast        2
+        Prices      -97/210
+        Caseload     -13/70
+        Policy            0  unchanged
+      New forecast  142/105
+
+    """
+
+  with_files(() => {
+    expect run_on(product_model, old_set, new_set, "--exact --total") == CommandResult { stdout }
+  })
+}
+
+const sum_model = """
+  cause Wages: wages
+  cause Fuel: fuel
+  cause Rent: rent
+  forecast = wages + fuel + rent
+  """
+
+test "a total is rounded only after adding" with scenarios {
+  old_set = "assumption,2027,2028,2029\nwages,10,10,10\nfuel,5,5,5\nrent,2,2,2\n"
+  new_set = "assumption,2027,2028,2029\nwages,10.4,10.4,10.6\nfuel,5.4,5.4,5.4\nrent,2.1,2.1,2.1\n"
+  stdout = """
+    2027: the forecast rose by 1
+      Old forecast  17
+        Fuel         0  fuel: 5 to 5.4
+        Wages        0  wages: 10 to 10.4
+        Rent         0  rent: 2 to 2.1
+        (rounding)  +1
+      New forecast  18
+
+    2028: the forecast rose by 1
+      Old forecast  17
+        Fuel         0  fuel: 5 to 5.4
+        Wages        0  wages: 10 to 10.4
+        Rent         0  rent: 2 to 2.1
+        (rounding)  +1
+      New forecast  18
+
+    2029: the forecast rose by 1
+      Old forecast  17
+        Wages       +1  wages: 10 to 10.6
+        Fuel         0  fuel: 5 to 5.4
+        Rent         0  rent: 2 to 2.1
+      New forecast  18
+
+    Total of 3 years, 2027 to 2029: the forecast rose by 3
+      Old forecast  51
+        Wages       +1
+        Fuel        +1
+        Rent         0
+        (rounding)  +1
+      New forecast  54
+
+    """
+
+  with_files(() => {
+    expect run_on(sum_model, old_set, new_set, "--total --decimals 0") == CommandResult { stdout }
+  })
+}
+
+test "a total has just the years that both sets cover" with scenarios {
+  old_set =
+    "assumption,2035,2026,2027,2030\nwages,1300,900,1000,1100\nfuel,50,50,50,50\nrent,20,20,20,20\n"
+  new_set =
+    "assumption,2027,2030,2035,2036\nwages,990,1080,1270,1400\nfuel,55,55,55,55\nrent,20,20,20,99\n"
+  stdout = """
+    2026: not compared, because only the old assumptions cover it
+
+    2027: the forecast fell by 5.00
+      Old forecast  1,070.00
+        Wages         -10.00  wages: 1000 to 990
+        Fuel           +5.00  fuel: 50 to 55
+        Rent            0.00  unchanged
+      New forecast  1,065.00
+
+    2030: the forecast fell by 15.00
+      Old forecast  1,170.00
+        Wages         -20.00  wages: 1100 to 1080
+        Fuel           +5.00  fuel: 50 to 55
+        Rent            0.00  unchanged
+      New forecast  1,155.00
+
+    2035: the forecast fell by 25.00
+      Old forecast  1,370.00
+        Wages         -30.00  wages: 1300 to 1270
+        Fuel           +5.00  fuel: 50 to 55
+        Rent            0.00  unchanged
+      New forecast  1,345.00
+
+    2036: not compared, because only the new assumptions cover it
+
+    Total of 3 years, 2027 to 2035: the forecast fell by 45.00
+      Old forecast  3,610.00
+        Wages         -60.00
+        Fuel          +15.00
+        Rent            0.00  unchanged
+      New forecast  3,565.00
+
+    """
+
+  with_files(() => {
+    expect run_on(sum_model, old_set, new_set, "--total") == CommandResult { stdout }
+  })
+}
+
+test "a total of one year can be too small to print" with scenarios {
+  old_set = "assumption,2026,2027\nwages,10,10\nfuel,5,5\nrent,2,2\n"
+  new_set = "assumption,2027\nwages,10\nfuel,5.001\nrent,2\n"
+  stdout = """
+    2026: not compared, because only the old assumptions cover it
+
+    2027: the forecast moved by less than 0.01
+      Old forecast  17.00
+        Fuel         0.00  fuel: 5 to 5.001
+        Rent         0.00  unchanged
+        Wages        0.00  unchanged
+      New forecast  17.00
+
+    Total of 1 year, 2027: the forecast moved by less than 0.01
+      Old forecast  17.00
+        Fuel         0.00
+        Rent         0.00  unchanged
+        Wages        0.00  unchanged
+      New forecast  17.00
+
+    """
+
+  with_files(() => {
+    expect run_on(sum_model, old_set, new_set, "--total") == CommandResult { stdout }
+  })
+}
+
+test "revisions that cancel out aren't called unchanged" with scenarios {
+  old_set = "assumption,2027,2028\nwages,10,10\nfuel,5,5\nrent,2,2\n"
+  new_set = "assumption,2027,2028\nwages,13,10\nfuel,5,2\nrent,6,-2\n"
+  stdout = """
+    2027: the forecast rose by 7.00
+      Old forecast  17.00
+        Rent        +4.00  rent: 2 to 6
+        Wages       +3.00  wages: 10 to 13
+        Fuel         0.00  unchanged
+      New forecast  24.00
+
+    2028: the forecast fell by 7.00
+      Old forecast  17.00
+        Rent        -4.00  rent: 2 to -2
+        Fuel        -3.00  fuel: 5 to 2
+        Wages        0.00  unchanged
+      New forecast  10.00
+
+    Total of 2 years, 2027 to 2028: the forecast didn't move
+      Old forecast  34.00
+        Fuel        -3.00
+        Wages       +3.00
+        Rent         0.00
+      New forecast  34.00
+
+    """
+
+  with_files(() => {
+    expect run_on(sum_model, old_set, new_set, "--total") == CommandResult { stdout }
+  })
+}
+
+test "a total follows a model that looks back, and the threshold for a flag" with scenarios {
+  model = """
+    cause Prices: inflation
+    cause Caseload: people
+    index = previous(index, 1) * (1 + inflation)
+    forecast = people * index
+    """
+  old_set = "assumption,2027,2028,2029\ninflation,0,0,10%\npeople,1000,1000,1000\n"
+  new_set = "assumption,2027,2028,2029\ninflation,10%,0,10%\npeople,1000,1000,1200\n"
+  stdout = """
+    2027: the forecast rose by 100.00
+      Old forecast  1,000.00
+        Prices       +100.00  inflation: 0 to 10%
+        Caseload        0.00  unchanged
+      New forecast  1,100.00
+
+    2028: the forecast rose by 100.00
+      Old forecast  1,000.00
+        Prices       +100.00  inflation: revised earlier, in 2027
+        Caseload        0.00  unchanged
+      New forecast  1,100.00
+
+    2029: the forecast rose by 352.00
+      Old forecast  1,100.00
+      * Caseload     +231.00  people: 1000 to 1200
+      * Prices       +121.00  inflation: revised earlier, in 2027
+      New forecast  1,452.00
+      * Caseload depends heavily on the other causes. Its effect ranges between:
+          +220.00  if applied first
+          +242.00  if applied after Prices
+      * Prices depends heavily on the other causes. Its effect ranges between:
+          +110.00  if applied first
+          +132.00  if applied after Caseload
+
+    Total of 3 years, 2027 to 2029: the forecast rose by 552.00
+      Old forecast  3,100.00
+      * Prices       +321.00
+      * Caseload     +231.00
+      New forecast  3,652.00
+      * Prices depends heavily on the other causes in 2029.
+      * Caseload depends heavily on the other causes in 2029.
+
+    """
+
+  with_files(() => {
+    expect run_on(model, old_set, new_set, "--total --flag-above 5") == CommandResult { stdout }
+  })
+}

@@ -545,11 +545,12 @@ test "reordering the causes of any budget changes nothing" (seed: u64, may_look_
     with scenarios {
   with_files(() => {
     var budget = budgets.draw(seed, may_look_back), rng = random.new(seed)
-    first = run_budget(budget, "--decimals 1")
+    options = each("--decimals 1", "--decimals 1 --total")
+    first = run_budget(budget, options)
     expect first.exit_code <= 1
     for _ in 0..3 {
       rng.shuffle(edit budget.causes)
-      expect run_budget(budget, "--decimals 1") == first
+      expect run_budget(budget, options) == first
     }
   })
 }
@@ -1038,5 +1039,71 @@ test "a total follows a model that looks back, and the threshold for a flag" wit
 
   with_files(() => {
     expect run_on(model, old_set, new_set, "--total --flag-above 5") == CommandResult { stdout }
+  })
+}
+
+// Returns what --total adds to the report, after checking that it changes nothing else.
+fn total_of(budget: Budget, options: Str) -> Text {
+  usual = run_budget(budget, options)
+  run = run_budget(budget, "{options} --total")
+  expect run.exit_code == usual.exit_code and run.stderr == usual.stderr
+  run.stdout.strip_prefix("{usual.stdout}\n") else panic("the years were printed differently")
+}
+
+test "asking for a total changes nothing that's printed for any year" (
+  seed: u64,
+  may_look_back: Bool,
+  decimals: u8,
+  flag_above: u8,
+) with scenarios {
+  with_files(() => {
+    budget = budgets.draw(seed, may_look_back)
+    total = total_of(budget, "--decimals {decimals} --flag-above {flag_above}")
+    expect total.starts_with("Total of 3 years") and not total.contains("\n\n")
+  })
+}
+
+test "150 totals agree with the plain version, and between them have every kind of line"
+    with scenarios {
+  with_files(() => {
+    var lines = List<Text>()
+    for seed in 0..150 {
+      budget = budgets.draw(u64(seed), may_look_back: seed % 2 == 0)
+      expected = plain_report.total_lines(budget, flag_above: seed)
+      total = total_of(budget, "--exact --flag-above {seed}")
+      expect total.lines().map(line => line.words().list().join(" ")) == expected
+      lines.append(expected)
+    }
+
+    for words in [
+      "rose by",
+      "fell by",
+      "didn't move",
+      "0 unchanged",
+      "is withheld",
+      "are withheld",
+      "in 2028.",
+      "in 2027, 2029.",
+      "in 2027, 2028, 2029.",
+    ] {
+      expect lines.any(line => line.contains(words))
+    }
+  })
+}
+
+test "a total asks nothing more of Python" with scenarios {
+  with_files(() => {
+    expect run_command("model old new --total").exit_code == 0
+    expect Mixtures.average.calls.size == 1
+  })
+}
+
+test "a report that stops has no total" with scenarios {
+  with_files(() => {
+    Mixtures.average.answer_next(:malformed)
+    expect run_command("model old new --total") == CommandResult {
+      exit_code: 3,
+      stderr: "forecast-moved: stopped at 2027: Python didn't answer\n",
+    }
   })
 }

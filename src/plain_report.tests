@@ -9,15 +9,20 @@ import ./plain_formulas {
 // One year of a budget. A mixture is the sorted names of the causes that have their new values.
 data Year { budget: Budget, at: Int, forecasts: Map<List<Text>, Forecast> }
 
-pub fn lines(budget: Budget, flag_above: Int) -> List<Text> {
-  var all = List<Text>()
-  for at in 0..years.size {
-    if at > 0 { all.push("") }
+fn years_of(budget: Budget) -> List<Year> {
+  List.filled_by(years.size, at => {
     forecasts = Map.of(
       mixtures_of(budget),
       mixture => (mixture, Mixed { budget, new_causes: mixture, at }.forecast()),
     )
-    year = Year { budget, at, forecasts }
+    Year { budget, at, forecasts }
+  })
+}
+
+pub fn lines(budget: Budget, flag_above: Int) -> List<Text> {
+  var all = List<Text>()
+  for at, year in years_of(budget) {
+    if at > 0 { all.push("") }
     all.append(year.withheld() else year.explained(flag_above))
   }
 
@@ -123,6 +128,11 @@ fn Year.share(self, cause: Str) -> Share {
   Share { cause, average: product(total, number("1/{effects.size}")), lowest, highest }
 }
 
+fn Share.is_flagged(self, flag_above: Int) -> Bool {
+  span = difference(@highest.amount, @lowest.amount)
+  compare(span, product(number("{flag_above}%"), magnitude(@average))) > 0
+}
+
 fn Year.explained(self, flag_above: Int) -> List<Text> {
   (old_forecast, new_forecast) = (@forecast([]), @forecast(@budget.causes))
   var shares = @budget.causes.sorted().map(cause => @share(cause))
@@ -130,8 +140,7 @@ fn Year.explained(self, flag_above: Int) -> List<Text> {
 
   var rows = List<Text>(), notes = List<Text>()
   for share in shares {
-    span = difference(share.highest.amount, share.lowest.amount)
-    is_flagged = compare(span, product(number("{flag_above}%"), magnitude(share.average))) > 0
+    is_flagged = share.is_flagged(flag_above)
     label = "{if is_flagged { "* " } else { "" }}{share.cause} {signed(share.average)}"
     revisions = @revisions(share.cause)
     rows.append(labeled(label, if revisions.is_empty() { ["unchanged"] } else { revisions }))
@@ -143,6 +152,49 @@ fn Year.explained(self, flag_above: Int) -> List<Text> {
 
   heading = "{years[@at]}: the forecast {movement(difference(new_forecast, old_forecast))}"
   [heading, "Old forecast {old_forecast}"] + rows + ["New forecast {new_forecast}"] + notes
+}
+
+// The table that --total adds.
+pub fn total_lines(budget: Budget, flag_above: Int) -> List<Text> {
+  all = years_of(budget)
+  heading = "Total of 3 years, 2027 to 2029:"
+  withheld = all.filter(year => year.withheld() is not none).map(year => "{years[year.at]}")
+  if not withheld.is_empty() {
+    verb = if withheld.size > 1 { "are" } else { "is" }
+    return ["{heading} withheld, because {withheld.join(", ")} {verb} withheld"]
+  }
+
+  old_forecast = add_up(all.map(year => year.forecast([])))
+  new_forecast = add_up(all.map(year => year.forecast(budget.causes)))
+  var totals =
+    budget.causes.sorted().map(cause => (cause, add_up(all.map(year => year.share(cause).average))))
+  totals.sort_with((a, b) => compare(magnitude(a.1), magnitude(b.1)) > 0)
+
+  var rows = List<Text>(), notes = List<Text>()
+  for (cause, amount) in totals {
+    var row = "{cause} {signed(amount)}"
+    if all.all(year => year.revisions(cause).is_empty()) { row.add(" unchanged") }
+    starred = all.filter(year => year.share(cause).is_flagged(flag_above))
+    if not starred.is_empty() {
+      row = "* {row}"
+      when = starred.map(year => "{years[year.at]}").join(", ")
+      notes.push("* {cause} depends heavily on the other causes in {when}.")
+    }
+
+    rows.push(row)
+  }
+
+  change = movement(difference(new_forecast, old_forecast))
+  ["{heading} the forecast {change}", "Old forecast {old_forecast}"]
+    + rows
+    + ["New forecast {new_forecast}"]
+    + notes
+}
+
+fn add_up(amounts: [Fraction]) -> Fraction {
+  var total = Fraction.whole(0)
+  for amount in amounts { total = sum(total, amount) }
+  total
 }
 
 fn Effect.line(self) -> Text {

@@ -27,6 +27,7 @@ pub fn round(units: Integer, denominator: Positive, scale: Positive) -> Integer 
   claim is_nearest(result, scale, units, denominator)
   claim if scale == denominator { result.value() == units.value() }
 
+  if scale == denominator { return units }
   units.mul(scale).div_rounded(denominator, :half_up) else panic("the denominator isn't zero")
 }
 
@@ -39,32 +40,32 @@ pub fn Column.of(exact: Figures, scale: Positive) -> Column {
     == result.new_forecast.value()
 
   // No figure was nudged to make it add up.
-  claim is_nearest(result.old_forecast, scale, exact.old_forecast, exact.denominator)
-  claim is_nearest(result.new_forecast, scale, exact.new_forecast, exact.denominator)
+  claim is_nearest(result.old_forecast, scale, exact.old_forecast, exact.denominator.number)
+  claim is_nearest(result.new_forecast, scale, exact.new_forecast, exact.denominator.number)
   claim result.amounts.size == exact.amounts.size
   claim every at, amount in result.amounts {
-    is_nearest(amount, scale, exact.amounts[at], exact.denominator)
+    is_nearest(amount, scale, exact.amounts[at], exact.denominator.number)
   }
 
   // The rounding line can't hide real money: it's at most half a step for each other line.
   claim 2 * result.rounding.value().abs() <= exact.amounts.size + 2
 
   // At the figures' own scale, the contributions add up with nothing left over.
-  claim if scale == exact.denominator { result.rounding.value() == 0 }
+  claim if scale == exact.denominator.number { result.rounding.value() == 0 }
 
-  old_forecast = round(exact.old_forecast, exact.denominator, scale)
-  new_forecast = round(exact.new_forecast, exact.denominator, scale)
-  spec denominator = exact.denominator.value()
+  old_forecast = round(exact.old_forecast, exact.denominator.number, scale)
+  new_forecast = round(exact.new_forecast, exact.denominator.number, scale)
+  spec denominator = exact.denominator.number.value()
   var amounts = List<Integer>(), total = Integer.from_int(0)
   for at, contribution in exact.amounts {
     invariant amounts.size == at and total.value() == amounts.sum(amount => amount.value())
-    invariant if scale == exact.denominator { total.value() == exact_total(exact, at) }
+    invariant if scale == exact.denominator.number { total.value() == exact_total(exact, at) }
 
     // Each figure adds at most half a step of error.
     invariant 2 * (total.value() * denominator - exact_total(exact, at) * scale.value()).abs()
       <= at * denominator
 
-    amount = round(contribution, exact.denominator, scale)
+    amount = round(contribution, exact.denominator.number, scale)
     total = total.add(amount)
     amounts.push(amount)
   }

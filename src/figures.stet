@@ -2,10 +2,11 @@
 import big { Integer }
 import ./explanation { Explanation }
 import ./fraction { Positive }
+import ./product { Product }
 
 // Every Integer in here is a count of 1/denominator.
 pub type Figures {
-  pub readonly denominator: Positive,
+  pub readonly denominator: Product,
   pub readonly old_forecast: Integer,
   pub readonly new_forecast: Integer,
   pub readonly amounts: List<Integer>,  // The causes' contributions, in order of name.
@@ -14,24 +15,64 @@ pub type Figures {
   claim @amounts.sum(amount => amount.value()) == @new_forecast.value() - @old_forecast.value()
 
 pub fn Figures.of(year: Explanation) -> Figures {
-  claim result.denominator == year.denominator
+  claim result.denominator.number == year.denominator
   claim result.old_forecast == year.old_forecast and result.new_forecast == year.new_forecast
   claim result.amounts == year.contributions.map(each => each.amount)
 
   Figures {
-    denominator: year.denominator,
+    denominator: Product.of(year.denominator),
     old_forecast: year.old_forecast,
     new_forecast: year.new_forecast,
     amounts: year.contributions.map(each => each.amount),
   }
 }
 
+pub type Line = old_forecast | amount(Int) | new_forecast
+
+// One of the figures, as a count of 1/denominator. A cause that isn't there contributes nothing.
+spec fn units(table: Figures, line: Line) -> Int {
+  match line {
+    :old_forecast => table.old_forecast.value()
+    :amount(at) => if 0 <= at < table.amounts.size { table.amounts[at].value() } else { 0 }
+    :new_forecast => table.new_forecast.value()
+  }
+}
+
+spec fn denominator_of(table: Figures) -> Int {
+  claim result > 0
+
+  table.denominator.number.value()
+}
+
+spec fn is_common_denominator(common: Int, years: [Figures]) -> Bool {
+  every year in years { common % denominator_of(year) == 0 }
+}
+
+// The sum of one figure over the years, as a count of 1/common.
+spec fn sum_over(common: Int, years: [Figures], line: Line) -> Int {
+  years.sum(year => units(year, line) * (common / denominator_of(year)))
+}
+
+// Whether each figure in `total` is the exact sum of that figure over the years.
+pub spec fn is_sum_of(total: Figures, years: [Figures]) -> Bool {
+  is_common_denominator(denominator_of(total), years) and every line: Line {
+    units(total, line) == sum_over(denominator_of(total), years, line)
+  }
+}
+
 fn Figures.plus(self, other: Figures) -> Figures {
   require @amounts.size == other.amounts.size
 
-  (mine, theirs) = (@denominator, other.denominator)
+  claim result.amounts.size == @amounts.size
+  claim denominator_of(result) == denominator_of(self) * denominator_of(other)
+  claim every line: Line {
+    units(result, line)
+      == units(self, line) * denominator_of(other) + units(other, line) * denominator_of(self)
+  }
+
+  (mine, theirs) = (@denominator.number, other.denominator.number)
   Figures {
-    denominator: mine.mul(theirs),
+    denominator: @denominator.times(other.denominator),
     old_forecast: add_over(@old_forecast, mine, other.old_forecast, theirs),
     new_forecast: add_over(@new_forecast, mine, other.new_forecast, theirs),
     amounts: List.filled_by(
@@ -49,7 +90,24 @@ fn add_over(a: Integer, b: Positive, c: Integer, d: Positive) -> Integer { a.mul
 pub fn Figures.sum(years: [Figures]) -> Figures {
   require not years.is_empty(), years.all(year => year.amounts.size == years[0].amounts.size)
 
+  claim result.amounts.size == years[0].amounts.size
+  claim is_sum_of(result, years)
+
   if years is [only] { return only }
   half = years.size / 2
-  Figures.sum(years[..half]).plus(Figures.sum(years[half..]))
+  earlier = Figures.sum(years[..half])
+  later = Figures.sum(years[half..])
+  proof scale_up(denominator_of(earlier), denominator_of(later), years[..half])
+  proof scale_up(denominator_of(later), denominator_of(earlier), years[half..])
+  earlier.plus(later)
+}
+
+// A multiple of a common denominator is one too, and the sums over it are that many times larger.
+proof fn scale_up(common: Int, factor: Int, years: [Figures]) {
+  require common > 0, factor > 0, is_common_denominator(common, years)
+
+  claim is_common_denominator(common * factor, years)
+  claim every line: Line {
+    sum_over(common * factor, years, line) == sum_over(common, years, line) * factor
+  }
 }

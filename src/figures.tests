@@ -7,7 +7,7 @@ type Denominator = Int where 1 <= it <= 360
 
 fn Sample.figures(self) -> Figures {
   Figures {
-    denominator: Integer.from_int(@denominator),
+    denominator: Product.of(Integer.from_int(@denominator)),
     old_forecast: Integer.from_int(@start),
     new_forecast: Integer.from_int(Int(@start) + @first + @second),
     amounts: [Integer.from_int(@first), Integer.from_int(@second)],
@@ -17,7 +17,7 @@ fn Sample.figures(self) -> Figures {
 fn Figures.column(self) -> List<Fraction> {
   ([@old_forecast] + @amounts + [@new_forecast]).map(numerator => Fraction {
     numerator,
-    denominator: @denominator,
+    denominator: @denominator.number,
   })
 }
 

@@ -54,9 +54,14 @@ pub fn Fraction.has_value_of(self, other: Fraction) -> Bool {
 // Prints in lowest terms, as -7/2 or 3.
 pub Fraction is Shown {
   fn text(self) -> Text {
-    common = @numerator.magnitude.gcd(@denominator.magnitude).to_integer()
-    above = @numerator.div_rounded(common, :down) else panic("the denominator isn't zero")
-    below = @denominator.div_rounded(common, :down) else panic("the denominator isn't zero")
-    if below == Integer.from_int(1) { "{above}" } else { "{above}/{below}" }
+    @reduced_by(@numerator.magnitude.gcd(@denominator.magnitude))
   }
+}
+
+// Prints the fraction with a common factor divided out.
+pub fn Fraction.reduced_by(self, factor: Nat) -> Text {
+  common = factor.to_integer()
+  above = @numerator.div_rounded(common, :down) else panic("the denominator isn't zero")
+  below = @denominator.div_rounded(common, :down) else panic("the denominator isn't zero")
+  if below == Integer.from_int(1) { "{above}" } else { "{above}/{below}" }
 }

@@ -10,10 +10,10 @@ import ./assumptions { AssumptionSet }
 import ./cause { Cause }
 import ./explanation { Finding }
 import ./formula { Formula }
-import ./fraction { Positive }
 import ./mixtures { Past }
 import ./model { Model }
 import ./notation { Notation }
+import ./product { Product }
 import ./report
 import ./total { Summary, Total }
 
@@ -38,7 +38,7 @@ Options is cli.Cli {
   flag_above as "--flag-above PERCENT"
 }
 
-fn Options.notation(self, denominator: Positive) -> Notation {
+fn Options.notation(self, denominator: Product) -> Notation {
   if @exact { :fractions(denominator) } else { :decimals(@decimals) }
 }
 
@@ -139,6 +139,11 @@ fn print_year(
     }
   }
 
+  // The total is given the same finding.
+  claim if succeeds {
+    last explanation.explain(formulas, year, past, causes) returned result
+  }
+
   // That report is printed, and nothing else is.
   claim print.calls.size <= 1
   claim if succeeds {
@@ -159,8 +164,10 @@ fn print_year(
   }
 
   match finding {
-    :explained(exact) =>
-      print(report.explained(year, exact, options.notation(exact.denominator), options.flag_above))
+    :explained(exact) => {
+      notation = options.notation(Product.of(exact.denominator))
+      print(report.explained(year, exact, notation, options.flag_above))
+    }
     :withheld(mixture) => print(report.withheld(year, causes, mixture))
   }
 
@@ -169,6 +176,23 @@ fn print_year(
 
 // Each of the years has a summary, or else is withheld.
 fn print_total(years: [Int], summaries: [Summary], withheld_years: [Int], options: Options) {
+  // No figures are reported if a year is withheld. Otherwise they're these years' total, in the
+  // notation that the user asked for.
+  claim before report.totaled(exact, notation) {
+    withheld_years.is_empty()
+      and exact == Total.of(summaries)
+      and if options.exact {
+        notation is :fractions(_) and notation.scale() == exact.figures.denominator.number
+      } else {
+        notation == :decimals(options.decimals)
+      }
+  }
+
+  claim print.calls.size <= 1
+  claim if succeeds and withheld_years.is_empty() {
+    last report.totaled returned text and print(text) returned _
+  }
+
   if withheld_years.is_empty() {
     exact = Total.of(summaries)
     print(report.totaled(exact, options.notation(exact.figures.denominator)))

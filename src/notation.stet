@@ -1,14 +1,15 @@
 // How the report writes its figures.
 import big { Integer }
 import ./fraction { Fraction, Positive }
+import ./product { Product }
 
-pub type Notation = decimals(u8) | fractions(denominator: Positive)
+pub type Notation = decimals(u8) | fractions(denominator: Product)
 
 // The number of printed steps in 1.
 pub fn Notation.scale(self) -> Positive {
   match self {
     :decimals(places) => Integer.from_int(10).pow(places)
-    :fractions(denominator) => denominator
+    :fractions(denominator) => denominator.number
   }
 }
 
@@ -16,7 +17,10 @@ pub fn Notation.scale(self) -> Positive {
 pub fn Notation.plain(self, steps: Integer) -> Text {
   match self {
     :decimals(places) => as_decimal(steps, places)
-    :fractions(denominator) => Fraction { numerator: steps, denominator }.text()
+    :fractions(denominator) => {
+      fraction = Fraction { numerator: steps, denominator: denominator.number }
+      fraction.reduced_by(denominator.gcd(steps.magnitude))
+    }
   }
 }
 

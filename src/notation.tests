@@ -16,3 +16,11 @@ test "a written figure reads back, once its commas are gone" (steps: Integer, no
   expect fraction.parse(notation.signed(steps).replace(",", "")) is some(read)
     and read.has_value_of(exact)
 }
+
+test "a fraction over a product is written as it is over one number" (steps: i16, a: u8, b: u8) {
+  left = Product.of(Integer.from_int(Int(a) + 1))
+  right = Product.of(Integer.from_int(Int(b) + 1))
+  denominator = left.times(right).times(left)
+  exact = Fraction { numerator: Integer.from_int(steps), denominator: denominator.number }
+  expect Notation.fractions(denominator).plain(exact.numerator) == exact.text()
+}

@@ -72,6 +72,30 @@ spec fn is_label_for(label: Text, contribution: Contribution, flag_above: Size) 
 fn label_for(name: Str, is_starred: Bool) -> Text { "{if is_starred { "*" } else { " " }} {name}" }
 
 pub fn totaled(exact: Total, notation: Notation) -> Text {
+  spec order = largest_first(exact.figures)
+
+  // The sums are rounded only now, and are written in the steps that they were rounded to.
+  claim before lay_out(shown, _, _, written_in) {
+    shown == Column.of(exact.figures, notation.scale()) and written_in == notation
+  }
+
+  // Each cause has one row, with its own figure.
+  claim before lay_out(shown, rows, _, _) {
+    rows.size == exact.figures.amounts.size and every place, at in order {
+      rows[place].figure == shown.amounts[at] and is_row_for(rows[place], exact.causes[at])
+    }
+  }
+
+  // Just the starred causes get a note, in the order of the rows.
+  claim before lay_out(_, _, notes, _) {
+    notes == order
+      .map(at => exact.causes[at])
+      .filter(cause => not cause.starred_in.is_empty())
+      .map(cause => years_note(cause))
+  }
+
+  claim any lay_out(_, _, _, _) returned text { result.ends_with(text) }
+
   rounded = Column.of(exact.figures, notation.scale())
   var rows = List<Row>(), notes = List<Text>()
   for at in largest_first(exact.figures) {
@@ -87,6 +111,12 @@ pub fn totaled(exact: Total, notation: Notation) -> Text {
 
   "{total_of(exact.years)}: the forecast {movement(exact.figures, rounded, notation)}\n"
     + lay_out(rounded, rows, notes, notation)
+}
+
+spec fn is_row_for(row: Row, cause: CauseInTotal) -> Bool {
+  name = cause.name
+  (if cause.starred_in.is_empty() { row.label == "  {name}" } else { row.label == "* {name}" })
+    and (if cause.is_revised { row.revisions.is_empty() } else { row.revisions == ["unchanged"] })
 }
 
 // A sum of just the other years could be quoted as the cost of them all.

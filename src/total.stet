@@ -1,6 +1,7 @@
 // The total of the years that both sets cover, made from what was already found for each.
+import ./cause { is_unchanged }
 import ./explanation { Explanation }
-import ./figures { Figures }
+import ./figures { Figures, is_sum_of }
 
 pub data CauseInYear { name: Text, is_revised: Bool, is_starred: Bool }
 
@@ -8,6 +9,14 @@ pub data CauseInYear { name: Text, is_revised: Bool, is_starred: Bool }
 pub data Summary { year: Int, figures: Figures, causes: List<CauseInYear> }
 
 pub fn Summary.of(year: Int, exact: Explanation, flag_above: Size) -> Summary {
+  claim result.year == year and result.figures == Figures.of(exact)
+  claim result.causes.size == exact.contributions.size
+  claim every at, each in exact.contributions {
+    result.causes[at].name == each.cause.name
+      and result.causes[at].is_revised == (not is_unchanged(each.cause))
+      and result.causes[at].is_starred == each.depends_heavily(flag_above)
+  }
+
   Summary {
     year,
     figures: Figures.of(exact),
@@ -26,6 +35,19 @@ pub data Total { years: List<Int>, figures: Figures, causes: List<CauseInTotal> 
 pub fn Total.of(summaries: [Summary]) -> Total {
   require not summaries.is_empty()
   require summaries.all(each => each.names() == summaries[0].names())
+
+  claim is_sum_of(result.figures, summaries.map(each => each.figures))
+  claim result.years == summaries.map(each => each.year)
+
+  // The amounts that are added together belong to one cause, and the sum has its name.
+  claim every each in summaries { each.names() == result.causes.map(cause => cause.name) }
+
+  // A cause is unchanged just if it is in every year, and has just the years in which it's starred.
+  claim every at, cause in result.causes {
+    (not cause.is_revised) == summaries.all(each => not each.causes[at].is_revised)
+      and cause.starred_in
+        == summaries.filter(each => each.causes[at].is_starred).map(each => each.year)
+  }
 
   Total {
     years: summaries.map(each => each.year),

@@ -71,14 +71,25 @@ fn Figures.plus(self, other: Figures) -> Figures {
   }
 
   (mine, theirs) = (@denominator.number, other.denominator.number)
+  var amounts = List<Integer>()
+  for at, amount in @amounts {
+    invariant amounts.size == at and every done, each in amounts {
+      each.value()
+        == @amounts[done].value() * theirs.value() + other.amounts[done].value() * mine.value()
+    }
+
+    invariant amounts.sum(each => each.value())
+      == @amounts[..at].sum(each => each.value()) * theirs.value()
+        + other.amounts[..at].sum(each => each.value()) * mine.value()
+
+    amounts.push(add_over(amount, mine, other.amounts[at], theirs))
+  }
+
   Figures {
     denominator: @denominator.times(other.denominator),
     old_forecast: add_over(@old_forecast, mine, other.old_forecast, theirs),
     new_forecast: add_over(@new_forecast, mine, other.new_forecast, theirs),
-    amounts: List.filled_by(
-      @amounts.size,
-      at => add_over(@amounts[at], mine, other.amounts[at], theirs),
-    ),
+    amounts,
   }
 }
 
@@ -109,5 +120,24 @@ proof fn scale_up(common: Int, factor: Int, years: [Figures]) {
   claim is_common_denominator(common * factor, years)
   claim every line: Line {
     sum_over(common * factor, years, line) == sum_over(common, years, line) * factor
+  } by {
+    scale_up_line(common, factor, years, line)
   }
+}
+
+proof fn scale_up_line(common: Int, factor: Int, years: [Figures], line: Line) {
+  require common > 0, factor > 0, is_common_denominator(common, years)
+
+  claim sum_over(common * factor, years, line) == sum_over(common, years, line) * factor
+
+  prove every year in years {
+    common * factor / denominator_of(year) == factor * (common / denominator_of(year))
+  }
+
+  sum_scaled(
+    years,
+    factor,
+    year => units(year, line) * (common / denominator_of(year)),
+    year => units(year, line) * (common * factor / denominator_of(year)),
+  )
 }

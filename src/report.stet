@@ -98,7 +98,13 @@ pub fn totaled(exact: Total, notation: Notation) -> Text {
 
   rounded = Column.of(exact.figures, notation.scale())
   var rows = List<Row>(), notes = List<Text>()
-  for at in largest_first(exact.figures) {
+  for place, at in largest_first(exact.figures) {
+    invariant notes
+      == order[..place]
+        .map(each => exact.causes[each])
+        .filter(each => not each.starred_in.is_empty())
+        .map(each => years_note(each))
+
     cause = exact.causes[at]
     is_starred = not cause.starred_in.is_empty()
     if is_starred { notes.push(years_note(cause)) }

@@ -130,10 +130,6 @@ proof fn scale_up_line(common: Int, factor: Int, years: [Figures], line: Line) {
 
   claim sum_over(common * factor, years, line) == sum_over(common, years, line) * factor
 
-  prove every year in years {
-    common * factor / denominator_of(year) == factor * (common / denominator_of(year))
-  }
-
   sum_scaled(
     years,
     factor,

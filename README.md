@@ -33,6 +33,7 @@ One of the years that this prints:
 | `--decimals N` | Round to N decimal places. The default is 2. |
 | `--exact` | Print fractions instead, with no rounding. |
 | `--flag-above PERCENT` | Flag a cause whose lowest and highest effects differ by more than this share of its contribution. The default is 50. |
+| `--total` | End with the total of the years that both sets cover. |
 
 If a mixture divides by zero, or raises a number to a power that isn't whole, that year shows the
 mixture in place of an explanation. The exit code is then 1. It's 2 for bad input, and 3 if the
@@ -46,6 +47,32 @@ takes a few seconds with 10 causes, and a minute with 12.
 A model that looks back works out the earlier years again for each year, so its time grows with the
 square of their number. If ten revised causes all feed one index, ten years take about four seconds,
 and thirty take half a minute.
+
+## A total for the budget window
+    tmp/main example/housing.model example/old.csv example/new.csv --total
+
+After the usual report, this prints one more table, for all the years that both sets cover:
+
+    Total of 2 years, 2027 to 2028: the forecast rose by 222.24
+      Old forecast  1,022.48
+      * Prices       +107.24
+        Caseload      +91.28
+      * Policy        +29.52
+        Incomes        -5.81
+        (rounding)     +0.01
+      New forecast  1,244.72
+      * Prices depends heavily on the other causes in 2028.
+      * Policy depends heavily on the other causes in 2028.
+
+The years' exact figures are added first and rounded after, so a total can differ a little from the
+sum of the printed ones. A cause is starred if it's starred in any year, and is "unchanged" only if
+it is in every year. If a year is withheld, so is the total:
+
+    Total of 3 years, 2027 to 2029: withheld, because 2028 is withheld
+
+No mixture is worked out again, so a total adds little time. The exception is `--exact` when the
+causes feed a divisor. The total's fractions can then be as long as all the years' together, which
+doubles the output, and can double the time.
 
 ## The files
 **The model** puts each assumption in one cause, and then gives the formulas. The one named
@@ -127,13 +154,19 @@ that Python's figures are refused just when they fail this check or leave out a 
   That line is at most half a last digit for each other line.
 - The report is asked for at the places that `--decimals` gives, and with `--exact` no forecast or
   contribution is rounded. Turning a number of places into a power of ten is only tested.
-- Each cause has one row, with its own figure. It gets a star and a note just when its lowest and
-  highest effects are further apart than `--flag-above` allows.
+- In a year, each cause has one row, with its own figure. It gets a star and a note just when its
+  lowest and highest effects are further apart than `--flag-above` allows.
 - The report on an explained or withheld year is made from what was found for that year, and is
   passed on to be printed.
+- Before it's rounded, each figure in the total is the exact sum of that figure over the years that
+  it's given, and the contributions add exactly to the change. It's then rounded as a year's is.
+  Handing it the right years, and telling it which were withheld, is only tested.
+- In the total, each cause has one row, with its own figure. It's "unchanged" just if it is in all of
+  those years. It gets a star and a note just if it's starred in one, and the note is given just
+  the years in which it is.
 
 The proofs say nothing of what Python works out. They start once the files are read, and end with a
-year's rows and notes, or its mixture, before those are laid out as text.
+table's rows and notes, or a year's mixture, before those are laid out as text.
 
 **Only tested:**
 - All that Python does: evaluating the formulas, in earlier years too, finding undefined mixtures
@@ -146,6 +179,9 @@ year's rows and notes, or its mixture, before those are laid out as text.
 - That an unchanged assumption adds nothing to a revised cause. On such budgets, it gives the same
   figures in any cause as a constant in its place does.
 - That the whole output stays the same when the causes are reordered.
+- That `--total` changes nothing that's printed for any year. Whole `--exact` totals, withheld ones
+  too, are also compared with the plain version.
 - Reading the files, and the loop that goes through the years, hands each its sets and formulas, and
   chooses the exit code. That includes stopping with code 3 if Python crashes.
-- The report's wording and layout, the order of its rows, and the figures in its headings and notes.
+- The report's wording and layout, the order of its rows, putting its fractions in lowest terms, and
+  the figures in its headings and notes.

@@ -72,7 +72,7 @@ it is in every year. If a year is withheld, so is the total:
 
 No mixture is worked out again, so a total adds little time. The exception is `--exact` when the
 causes feed a divisor. The total's fractions can then be as long as all the years' together, which
-doubles the output, and can double the time.
+doubles the output, and can take two or three times as long.
 
 ## The files
 **The model** puts each assumption in one cause, and then gives the formulas. The one named
@@ -160,7 +160,8 @@ that Python's figures are refused just when they fail this check or leave out a 
   passed on to be printed.
 - Before it's rounded, each figure in the total is the exact sum of that figure over the years that
   it's given, and the contributions add exactly to the change. It's then rounded as a year's is.
-  Handing it the right years, and telling it which were withheld, is only tested.
+  Handing it the right years and the threshold for a star, and telling it which years were withheld,
+  is only tested.
 - In the total, each cause has one row, with its own figure. It's "unchanged" just if it is in all of
   those years. It gets a star and a note just if it's starred in one, and the note is given just
   the years in which it is.

@@ -27,7 +27,7 @@ pub fn Figures.of(year: Explanation) -> Figures {
   }
 }
 
-pub type Line = old_forecast | amount(Int) | new_forecast
+type Line = old_forecast | amount(Int) | new_forecast
 
 // One of the figures, as a count of 1/denominator. A cause that isn't there contributes nothing.
 spec fn units(table: Figures, line: Line) -> Int {

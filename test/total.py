@@ -46,8 +46,8 @@ def cents(amount):
     return round(amount * 100)
 
 
-# Scripts get an unoptimized build, which slows the adding down, but not Python. There, the exact
-# total takes about 3 times the usual run, and 10 times if it's put in lowest terms by a plain gcd.
+# Without --thorough, the build is unoptimized, which slows the adding but not Python. The exact
+# total then takes about 3 times the usual run, or 10 if it's put in lowest terms by a plain gcd.
 for options, as_printed, slowdown in [([], cents, 3), (["--exact"], Fraction, 6)]:
     # The limit is on CPU time, so that a busy machine doesn't matter. The usual run is timed by
     # the clock, since the CPU time of its Python process isn't always counted.

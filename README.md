@@ -132,42 +132,43 @@ too, and names the formula and year where the trouble began.
 **Checked on every run:** the contributions add exactly to the change in the forecast. It's proved
 that Python's figures are refused just when they fail this check or leave out a revised cause.
 
-**Proved:**
-- No two causes of a model have the same name. Each gets its own assumptions' values for the year,
-  the old from the old set and the new from the new. A carried assumption gets those of each earlier
-  year too, and any other gets none. Finding which are carried is only tested.
-- The values and the earlier years that are gathered for a year stay the same, whatever the sets say
-  about later years.
-- The search for a gap in a set's years finds the earliest, if there's one. Refusing the sets for it
-  is only tested.
-- To explain a year, Python is asked once, with the formulas, the year, the earlier years and the
-  causes that were given. It gets the causes in the same order, however they were ordered.
-- An explanation's forecasts are Python's own. So are each revised cause's contribution, its lowest
-  and highest effects, and the causes that those come after.
-- A cause whose assumptions have the same old and new values, in the year and in any earlier ones
-  that they carry, contributes zero and isn't flagged. Only such a cause is called "unchanged".
-- In a revised cause, an assumption gets a line just if it's revised in the year, and then another
-  just if it's carried and was revised earlier. So an unchanged one is never listed.
-- A year is withheld just when Python reports an undefined mixture, and that mixture is the one
-  that the report is given to show.
+The proofs say nothing of what Python works out, so a wrong split that still adds up would pass them.
+They start once the files are read, and stop before the report is put into words and digits.
+
+**Proved about what Python is given:**
+- No two causes have the same name. Each gets its own assumptions' values for the year, the old from
+  the old set and the new from the new. A carried assumption gets those of each earlier year too, and
+  any other gets none. Finding which are carried is only tested.
+- What a set says about later years doesn't change the values that a year is explained from.
+- If a set skips years, the earliest one is found. Refusing the set for it is only tested.
+- Python is asked once about a year, with its formulas, its causes and its earlier years. It gets the
+  causes in the same order, however the model lists them.
+
+**Proved about a year's report:**
+- It's made from Python's answer for that year. The forecasts are Python's own, and so are each
+  revised cause's contribution, its lowest and highest effects, and the causes that those come after.
+- A year is withheld just when Python reports an undefined mixture, and the report is given that
+  mixture. Showing it, with each cause as "old", "new" or "unchanged", is only tested.
+- In an explained year, each cause has one row, with its own figure. It gets a star and a note just
+  when its lowest and highest effects are further apart than `--flag-above` allows.
+- A cause contributes zero and isn't starred if none of its assumptions is revised, either in the year
+  or in an earlier one that's carried. In an explained year, only such a cause is called "unchanged".
+- Beside a revised cause, an assumption gets one line if it's revised in the year, and one if it's
+  carried and was revised earlier. It gets no others, so an unchanged one is never listed.
+
+**Proved about the total:**
+- Before it's rounded, each figure is the exact sum of that figure over the years, and the
+  contributions add exactly to the change.
+- Each cause has one row, with its own figure. It's "unchanged" just if it is in every year, and gets
+  a star and a note just if it's starred in some year.
+- Both of those are proved for the years that the total is given. It's only tested that it's given the
+  right ones, with the same `--flag-above`, and is told which were withheld.
+
+**Proved about rounding, in a year and in the total:**
 - Each forecast and contribution is rounded to the nearest, and with the rounding line they add up.
   That line is at most half a last digit for each other line.
-- The report is asked for at the places that `--decimals` gives, and with `--exact` no forecast or
-  contribution is rounded. Turning a number of places into a power of ten is only tested.
-- In a year, each cause has one row, with its own figure. It gets a star and a note just when its
-  lowest and highest effects are further apart than `--flag-above` allows.
-- The report on an explained or withheld year is made from what was found for that year, and is
-  passed on to be printed.
-- Before it's rounded, each figure in the total is the exact sum of that figure over the years that
-  it's given, and the contributions add exactly to the change. It's then rounded as a year's is.
-  Handing it the right years and the threshold for a star, and telling it which years were withheld,
-  is only tested.
-- In the total, each cause has one row, with its own figure. It's "unchanged" just if it is in all of
-  those years. It gets a star and a note just if it's starred in one, and the note is given just
-  the years in which it is.
-
-The proofs say nothing of what Python works out. They start once the files are read, and end with a
-table's rows and notes, or a year's mixture, before those are laid out as text.
+- They're rounded to the places that `--decimals` gives, and not at all with `--exact`. Turning a
+  number of places into a step, such as 2 into 0.01, is only tested.
 
 **Only tested:**
 - All that Python does: evaluating the formulas, in earlier years too, finding undefined mixtures
@@ -184,5 +185,7 @@ table's rows and notes, or a year's mixture, before those are laid out as text.
   too, are also compared with the plain version.
 - Reading the files, and the loop that goes through the years, hands each its sets and formulas, and
   chooses the exit code. That includes stopping with code 3 if Python crashes.
-- The report's wording and layout, the order of its rows, putting its fractions in lowest terms, and
-  the figures in its headings and notes.
+- The report's wording and layout, and the order of its rows.
+- Writing a figure out, with its sign, commas and decimal point, or as a fraction in lowest terms.
+- The figures, years and causes that are named in a heading, in a note, or in a reason such as
+  `rent: 1240 to 1390`.

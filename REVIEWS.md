@@ -50,3 +50,75 @@ I saw each of these. They follow the rules as written, but could hurt a user.
    zero in one year withholds that year, and so now the whole window, though every forecast is defined.
 4. **Should a set whose last line has no line end get a warning?** One cut short inside its last
    number, from `1500` to `15`, is explained as a revision, with code 0.
+
+## 2027-01-08, a second review, at 20b20ba
+One more bug of speed, milder than the one above, and no wrong figure. The code hasn't changed since
+that review, so its bug and its questions still stand.
+
+### What I tried
+- 1,500 budgets of very long fractions, many beside a power of 2 or 10, against a separate version
+  that tries every order. Every forecast and contribution agreed, in the years and in the total, in
+  lowest terms and at 0, 2, 19 and 255 places.
+- Odd option values, a model with no causes, the largest years, assumptions named `min` and
+  `previous`, a `previous` inside a FIRST, 50,000 formulas, and 600 periods that compound.
+- The program moved, linked, run twelve times at once, and run with closed streams, an empty
+  environment or a stray `fractions.py`. Without `main.foreign` it says so, though its code is then 2,
+  which README.md gives to bad input.
+- A run suspended for 40 s while a set was overwritten, Python killed or out of memory, and the
+  program itself killed. No total was printed from part of a run, and no Python was left running.
+- Daily and monthly compounding, and rates of 15 digits. Where a run took over a second, `--total`
+  added little, and with `--exact` it stayed within README.md's three times.
+
+### Bug: discounting takes minutes if it's daily, or if the rates have a spreadsheet's 15 digits
+Neither input uses `previous`. Both gave the right figures, and nothing on standard error.
+
+**Thirty-year loans that compound daily,** with four causes:
+
+    cause Rates: treasury
+    cause Policy: margin
+    cause Risk: premium
+    cause Volume: loans
+    owed = (1 + (treasury + margin) / 365) ^ (365 * 30)
+    discount = (1 + (treasury + premium) / 365) ^ (365 * 30)
+    forecast = loans * (1 - owed / discount)
+
+Both sets cover 2027 to 2036, with the same values in every year. `treasury` goes from 4.13% to 4.37%,
+`margin` from 2.05% to 1.8%, `premium` from 2.5% to 2.66%, and `loans` from 90000 to 95000. With
+`--total`, **it took 305 s** to say that each year rose from 11,363.71 to 21,600.03.
+
+**README.md's own case,** discounting over 30 years, which it says takes "a minute with 12" causes.
+Cause `Ci` has the assumption `xi`, for i from 1 to 12, and there's one year:
+
+    forecast = 1000000 / (1 + x1 + x2 + x3 + x4 + x5 + x6 + x7 + x8 + x9 + x10 + x11 + x12) ^ 30
+
+`xi` goes from 1/(300 + 7i) to 1/(200 + 7i), written as a decimal. With 15 significant digits, as in
+`0.00325732899022801`, **it took 450 s.** With 6 it took 92 s, and with 3 it took 12 s. Up to two
+other runs shared the machine's four cores during these timings.
+
+**The right answer** is the same reports in seconds. Decimals of 60 digits give the forecasts and
+contributions of either in a fiftieth of a second. The owner has accepted that the work has no limit,
+and that a dozen causes in a divisor can take a minute a year, so may accept this too. But nothing
+tells a user that four causes can take minutes, or that a rate's digits matter so much.
+
+### For the owner to decide
+I saw each of these. They follow the rules as written, with code 0 and no warning, but could hurt a
+user. The numbers go on from the review above.
+
+5. **Should an assumption that never reaches the forecast get a warning?** In example/housing.model,
+   write `rent` for `covered_rent` in the `subsidy` line, which is an easy slip. Every old and new
+   forecast stays the same, so checking them against the published ones finds nothing. But 2028 now
+   says `Policy 0.00  rent_cap: 1300 to 1500`, where it said +29.52, and Prices goes from +70.16 to
+   +98.69. That reads as a finding that raising the cap cost nothing.
+6. **Should a cause be starred when only its total depends heavily on the others?** Take
+   `forecast = p * q` for 2027 and 2028. Prices has `p`, which goes from 10, 10 to 10, 14. Timing has
+   `q`, which goes from 100, 100 to 45, 150. No year has a star, so the total shows a plain
+   `Timing +50.00`, as the ticket asks. But over the window, Timing saves 50 if it's applied first, and
+   costs 150 after Prices. The same sum written as one year's formula gets a star and that note.
+7. **Should a line of dashes inside a formula be refused?** It's read as that many minus signs, so a
+   rule drawn under a subtotal can turn the next term around. With nine dashes, this adds the fees,
+   and raising them from 100 to 150 gives "rose by 50.00". With ten, it gives "fell by 50.00".
+
+       forecast = benefits
+           + admin
+           ---------
+           - fees

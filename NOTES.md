@@ -1,9 +1,7 @@
 # Notes
 
 ## Open questions
-- What should `--total` print if one of its years is withheld? The ticket doesn't say. That year has
-  no figures, and a sum of the others could be quoted as the cost of the whole window. So for now the
-  total is withheld too, and names those years.
+None.
 
 ## Rules that must always hold
 1. The contributions add exactly to the change in the forecast, and the printed column adds up too.
@@ -21,6 +19,8 @@
 8. Revising a later year never changes an earlier year's explanation.
 9. Each figure in the total is the exact sum of that figure over the years, before it's rounded.
 10. Asking for a total changes nothing that's printed for any year.
+11. A withheld year withholds the total, since a sum of the others could be quoted as the cost of
+    the whole window.
 
 ## Other rules
 - A mixture is made of whole causes: a cause's assumptions are all old or all new, in every year. So
@@ -52,13 +52,13 @@
 - Causes are listed by the size of their contribution, largest first, and ties by name.
 - Of several undefined mixtures, the one shown has the fewest new causes, and ties go by name. The
   trouble named is that of its first undefined formula. A flag's note picks among ties the same way.
-- A formula that the forecast doesn't use can still withhold a year. The branch that an `if` doesn't
-  choose can't, since it isn't worked out.
+- A formula that the forecast doesn't use can still withhold a year, and so the total. The branch
+  that an `if` doesn't choose can't, since it isn't worked out.
 - `-2^2` is -4, `2^3^2` is 512 and `0^0` is 1. Zero to a negative power divides by zero.
 - Values are compared as numbers, so a change from `0.5` to `50%` isn't a revision.
 - Both sets need a number for each assumption in each of their years, and no other rows. A blank
   cell, a thousands separator or an exponent such as `1e6` is refused, and so are two sets that share
-  no year. The header's first cell is ignored, as are empty rows.
+  no year. The header's first cell is ignored, as are empty rows. The last line needs no line end.
 - An assumption's or a formula's name is ASCII letters, digits and `_`, starts with a letter, and
   isn't `year` or `cause`. A cause's name is any text without `:`, `#` or a control character, and
   two can't differ only in case. It can't start with `*` or be `(rounding)`, which the report uses.

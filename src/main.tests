@@ -1107,3 +1107,94 @@ test "a report that stops has no total" with scenarios {
     }
   })
 }
+
+test "an assumption that a slip leaves out of the forecast gets a warning" with scenarios {
+  model = """
+    cause Prices: rent, admin_fee
+    cause Caseload: households
+    cause Incomes: income
+    cause Policy: tenant_share, rent_cap
+    covered_rent = min(rent, rent_cap)
+    subsidy = max(rent - tenant_share * income, 0)
+    forecast = households * 12 * (subsidy + admin_fee) / 1000000
+    """
+  old_set = """
+    assumption,2026,2027,2028
+    rent,1150,1200,1240
+    admin_fee,80,80,82
+    households,49000,50000,51000
+    income,1450,1500,1550
+    tenant_share,30%,30%,30%
+    rent_cap,1300,1300,1300
+    """
+  new_set = """
+    assumption,2027,2028,2029
+    rent,1260,1390,1450
+    admin_fee,80,85,88
+    households,53000,56500,58000
+    income,1500,1580,1640
+    tenant_share,30%,30%,30%
+    rent_cap,1300,1500,1500
+    """
+  stdout = """
+    2026: not compared, because only the old assumptions cover it
+
+    2027: the forecast rose by 68.04
+      Old forecast  498.00
+        Prices      +37.08  rent: 1200 to 1260
+        Caseload    +30.96  households: 50000 to 53000
+        Incomes       0.00  unchanged
+        Policy        0.00  unchanged
+      New forecast  566.04
+
+    2028: the forecast rose by 154.20
+      Old forecast  524.48
+        Prices      +98.69  rent: 1240 to 1390
+                            admin_fee: 82 to 85
+        Caseload    +61.31  households: 51000 to 56500
+        Incomes      -5.81  income: 1550 to 1580
+        Policy        0.00  rent_cap: 1300 to 1500
+        (rounding)   +0.01
+      New forecast  678.68
+
+    2029: not compared, because only the new assumptions cover it
+
+    """
+
+  stderr = "forecast-moved: the forecast doesn't use rent_cap\n"
+  with_files(() => {
+    expect run_on(model, old_set, new_set) == CommandResult { stdout, stderr }
+  })
+}
+
+test "the forecast uses what it looks back at, but not what only a side formula does"
+    with scenarios {
+  model = """
+    cause Prices: inflation
+    cause Policy: opening, fee
+    forecast = previous(fund, opening)
+    fund = forecast * (1 + inflation)
+    side = fee * 2
+    """
+  old_set = "assumption,2027,2028\ninflation,2%,2%\nopening,100,100\nfee,5,5\n"
+  new_set = "assumption,2027,2028\ninflation,3%,2%\nopening,100,100\nfee,5,5\n"
+  stdout = """
+    2027: the forecast didn't move
+      Old forecast  100.00
+        Policy        0.00  unchanged
+        Prices        0.00  inflation: 2% to 3%
+      New forecast  100.00
+
+    2028: the forecast rose by 1.00
+      Old forecast  102.00
+        Prices       +1.00  inflation: revised earlier, in 2027
+        Policy        0.00  unchanged
+      New forecast  103.00
+
+    """
+
+  stderr = "forecast-moved: the forecast doesn't use fee\n"
+  with_files(() => {
+    expect run_on(model, old_set, new_set) == CommandResult { stdout, stderr }
+  })
+}

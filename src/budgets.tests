@@ -90,6 +90,26 @@ fn draw_formulas(edit rng: Rng, assumptions: [Text], may_look_back: Bool) -> Lis
   formulas
 }
 
+// A budget whose forecast is any one of eight short formulas. Each can look back at any name, so
+// what the forecast uses may be above it, below it, or in a circle.
+pub fn draw_tangled(seed: u64) -> Budget {
+  var budget = Budget { ..draw(seed, may_look_back: false), formulas: [] }, rng = random.new(seed)
+  var formulas: List<Text> = ["forecast", "a", "b", "c", "d", "e", "f", "g"]
+  rng.shuffle(edit formulas)
+
+  assumptions = budget.inputs.map(input => input.name)
+  var names = Names { known: assumptions, assumptions, for_previous: assumptions + formulas }
+  for name in formulas {
+    var expression = draw_expression(edit rng, names, rng.below(2))
+    if rng.chance(0.5) { expression = :previous(pick(edit rng, formulas), expression) }
+    budget.formulas.push(Definition { name, expression })
+    names.known.push(name)
+  }
+
+  rng.shuffle(edit budget.inputs)
+  budget
+}
+
 fn draw_expression(edit rng: Rng, names: Names, depth: Int) -> Expression {
   if not names.for_previous.is_empty() and rng.chance(0.12) {
     return :previous(pick(edit rng, names.for_previous), draw_expression(edit rng, names, depth))

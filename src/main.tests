@@ -562,7 +562,7 @@ fn compare_with_plain_version(seed: u64, may_look_back: Bool, flag_above: u8) ->
   run = run_budget(budget, "--exact --flag-above {flag_above}")
   expect run.stdout.lines().map(line => line.words().list().join(" ")) == expected
   expect run.exit_code == if expected.any(line => line.contains("withheld")) { 1 } else { 0 }
-  expect run.stderr == ""
+  expect run.stderr == plain_report.warnings(budget)
   expected
 }
 
@@ -1196,5 +1196,16 @@ test "the forecast uses what it looks back at, but not what only a side formula 
   stderr = "forecast-moved: the forecast doesn't use fee\n"
   with_files(() => {
     expect run_on(model, old_set, new_set) == CommandResult { stdout, stderr }
+  })
+}
+
+test "an assumption is warned about just when no chain of mentions leads to it" (seed: u64)
+    with scenarios {
+  with_files(() => {
+    for step in 0..5 {
+      budget = budgets.draw_tangled(seed +% u64(step))
+      run = run_budget(budget, "")
+      expect run.exit_code <= 1 and run.stderr == plain_report.warnings(budget)
+    }
   })
 }

@@ -130,3 +130,13 @@ pub fn is_carried(budget: Budget, assumption: Str) -> Bool {
     .flat_map(formula => parts_of(formula.expression))
     .any(part => part is :previous(name, _) and is_or_mentions(budget, name, assumption))
 }
+
+// Whether some chain of mentions, which passes no formula twice, leads from `name` to `assumption`.
+pub fn leads_to(budget: Budget, name: Str, assumption: Str, passed: [Text] = []) -> Bool {
+  formula = budget.formulas.first_where(each => each.name == name) else return name == assumption
+  if passed.has(formula.name) { return false }
+  parts_of(formula.expression).any(part => match part {
+    :name(next) | :previous(next, _) => leads_to(budget, next, assumption, passed + [formula.name])
+    else => false
+  })
+}

@@ -3,7 +3,7 @@
 import ./budgets { Budget, Input, years }
 import ./fraction { Fraction }
 import ./plain_formulas {
-  Forecast, Mixed, compare, difference, is_carried, magnitude, number, product, sum,
+  Forecast, Mixed, compare, difference, is_carried, leads_to, magnitude, number, product, sum,
 }
 
 // One year of a budget. A mixture is the sorted names of the causes that have their new values.
@@ -27,6 +27,16 @@ pub fn lines(budget: Budget, flag_above: Int) -> List<Text> {
   }
 
   all
+}
+
+// What goes to standard error.
+pub fn warnings(budget: Budget) -> Text {
+  budget.inputs
+    .map(input => input.name)
+    .sorted()
+    .filter(name => not leads_to(budget, "forecast", name))
+    .map(name => "forecast-moved: the forecast doesn't use {name}\n")
+    .join("")
 }
 
 pub fn orders_of<T: Copy + Equal>(items: [T]) -> List<List<T>> {

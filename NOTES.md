@@ -21,6 +21,8 @@ None.
 10. Asking for a total changes nothing that's printed for any year.
 11. A withheld year withholds the total, since a sum of the others could be quoted as the cost of
     the whole window.
+12. An assumption is warned about just when the forecast doesn't use it.
+13. No warning changes the report or the exit code.
 
 ## Other rules
 - A mixture is made of whole causes: a cause's assumptions are all old or all new, in every year. So
@@ -68,6 +70,8 @@ None.
   another character that an editor may show as a line break.
 - A formula can nest 500 levels deep, counting itself as the first.
 - `--decimals` goes up to 255, and `--exact` overrides it.
+- Unused assumptions are named once the input is accepted, before any year, in ASCII order, so `Z`
+  comes before `a`. A mention counts even if it can't matter, as in `0 * a`.
 - A year with 16 or more revised causes gets a warning on standard error, and is still worked out.
 - If Python crashes or runs out of memory, the years already printed stand, and no later one is
   tried. The crash's details go to standard error, and then a line that names the year.

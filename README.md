@@ -94,6 +94,12 @@ A formula can use `year`, the assumptions and formulas above it, `+ - * / ^`, pa
 `min(a, b, …)`, `max(a, b, …)`, `previous(NAME, FIRST)` and `if(a < b, c, d)`, which compares by
 `< <= = <> >= >`. It can go on over several lines.
 
+The forecast uses whatever it mentions, directly or through other formulas, including any part of an
+`if` or a `previous`. An assumption that it doesn't use contributes nothing, which could pass for a
+finding. So each one gets a line on standard error, and the report goes on as usual:
+
+    forecast-moved: the forecast doesn't use rent_cap
+
 **The old and the new assumptions** are CSV files, with a row for each assumption and a column for
 each year. A number is written as `1250`, `-0.5`, `2.5%` or `1/3`.
 

@@ -25,9 +25,10 @@ pub type Step =
 
 pub data Formula { name: Text, steps: List<Step> }
 
-// The names that the formula reads in its own year, whichever branches are chosen.
-pub fn Formula.loads(self) -> List<Text> {
-  @steps.filter_map(step => if step is :load(name) { name } else { none })
+// The names that the formula reads, in its own year or the one before, whichever branches are
+// chosen.
+pub fn Formula.mentions(self) -> List<Text> {
+  @steps.filter_map(step => if step is :load(name) | :previous(name, _) { name } else { none })
 }
 
 // The NAME of a `previous`, and its place in the input.

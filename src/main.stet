@@ -92,6 +92,8 @@ fn print(text: Str) {
   }
 }
 
+fn warn(message: Str) { io.print_error("forecast-moved: {message}") }
+
 // Each revised cause at least doubles the work, and from about here even a short formula takes more
 // than a few seconds a year.
 const many_causes = 16
@@ -99,9 +101,7 @@ const many_causes = 16
 fn warn_if_slow(year: Int, causes: [Cause]) {
   count = causes.count(cause => cause.is_revised())
   if count >= many_causes {
-    io.print_error(
-      "forecast-moved: {year} has {count} revised causes, so its 2^{count} mixtures may take a long time"
-    )
+    warn("{year} has {count} revised causes, so its 2^{count} mixtures may take a long time")
   }
 }
 
@@ -210,6 +210,8 @@ fn run(options: Options) -> Exit {
   if shared_years.is_empty() {
     fail bad_input("{options.old_set} and {options.new_set} have no year in common")
   }
+
+  for name in model.unused_assumptions() { warn("the forecast doesn't use {name}") }
 
   var summaries = List<Summary>(), withheld_years = List<Int>()
   for index, year in Set.of(old_set.years() + new_set.years()).keys().sorted() {

@@ -91,7 +91,8 @@ test "only the year with an undefined mixture is withheld" with scenarios {
 test "many revised causes get a warning, and are still tried" with scenarios {
   with_files(() => {
     numbers = List.filled_by(40, at => at)
-    write_file("model", numbers.map(n => "cause C{n}: x{n}\n").join("") + "forecast = 1 / x0")
+    causes = numbers.map(n => "cause C{n}: x{n}\n").join("")
+    write_file("model", causes + "forecast = 1 / ({numbers.map(n => "x{n}").join(" + ")})")
     write_file("old", "assumption,2027\n" + numbers.map(n => "x{n},0\n").join(""))
     write_file("new", "assumption,2027\n" + numbers.map(n => "x{n},1\n").join(""))
     run = run_command("model old new")
@@ -1207,5 +1208,20 @@ test "an assumption is warned about just when no chain of mentions leads to it" 
       run = run_budget(budget, "")
       expect run.exit_code <= 1 and run.stderr == plain_report.warnings(budget)
     }
+  })
+}
+
+test "unused assumptions are named in order, before any year, and only for input that's accepted"
+    with scenarios {
+  model = "cause A: b, a_2\ncause B: Z, a, used\nforecast = used"
+  rows = "b,1\na_2,1\nZ,1\na,1\nused,1\n"
+  warnings = ["Z", "a", "a_2", "b"].map(name => "forecast-moved: the forecast doesn't use {name}\n")
+  with_files(() => {
+    expect run_on(model, "assumption,2027\n{rows}", "assumption,2028\n{rows}")
+      == refusal("old and new have no year in common")
+
+    Mixtures.average.answer_next(:malformed)
+    expect run_on(model, "assumption,2027\n{rows}", "assumption,2027\n{rows}").stderr
+      == warnings.join("") + "forecast-moved: stopped at 2027: Python didn't answer\n"
   })
 }

@@ -55,12 +55,15 @@ pub fn parse(text: Str) -> Model {
   model
 }
 
-// Adds what the formulas among `names` mention, directly or through other formulas. A formula loads
-// only what's above it, so one pass upward finds them all.
+// Adds what the formulas among `names` mention, directly or through other formulas.
 fn with_all_they_mention(names: [Text], formulas: [Formula]) -> Set<Text> {
-  var found = Set.of(names)
-  for each in reverse formulas {
-    if found.has(each.name) { found.extend(each.loads()) }
+  by_name = Map.of(formulas, each => (each.name, each.mentions()))
+  var found = Set.of(names), waiting = copy names
+  while waiting.pop() is some(name) {
+    mentions = by_name.get(name) else continue  // An assumption mentions nothing.
+    for each in mentions {
+      if found.add(each) { waiting.push(each) }
+    }
   }
 
   found
@@ -69,6 +72,12 @@ fn with_all_they_mention(names: [Text], formulas: [Formula]) -> Set<Text> {
 pub fn Model.looks_back(self) -> Bool { not @carried.is_empty() }
 
 pub fn Model.assumptions(self) -> List<Text> { @groups.flat_map(group => group.assumptions) }
+
+// The assumptions that the forecast doesn't use, in order of name.
+pub fn Model.unused_assumptions(self) -> List<Text> {
+  used = with_all_they_mention(["forecast"], @formulas)
+  @assumptions().filter(name => not used.has(name)).sorted()
+}
 
 // Only an LF ends a comment, but an editor may start a new line at any of these too. What followed
 // would then look like part of a formula, and be ignored.

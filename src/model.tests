@@ -90,6 +90,21 @@ test carried {
   "x = previous(y, 0)\ny = previous(x, 0) + a\nforecast = b" => "a x y"
 }
 
+fn unused(formulas: Str) -> Text {
+  parse("cause A: c, b, a\n{formulas}").unused_assumptions().join(" ")
+}
+
+test unused {
+  "forecast = year"                  => "a b c"
+  "forecast = 0 * a + b - b"         => "c"
+  "forecast = if(a < a, b, c)"       => ""
+  "forecast = previous(a, b)"        => "c"
+  "x = previous(a, b)\nforecast = c" => "a b"
+  "forecast = a\nx = forecast * b"   => "b c"
+  "x = a\nforecast = previous(y, 0)\ny = previous(z, 0)\nz = x + y" => "b c"
+  "x = previous(y, a)\ny = x + b\nforecast = previous(forecast, c)" => "a b"
+}
+
 test "a damaged model is read or refused, and never panics" (position: u16, inserted: Char?) {
   text = each("if(a <= 2.5%, -a ^ 2, min(a, b) / (b - 1))", "previous(a, previous(forecast, b))")
   var chars = "cause É: a, b # c\nforecast = {text}".char_list()

@@ -1225,3 +1225,12 @@ test "unused assumptions are named in order, before any year, and only for input
       == warnings.join("") + "forecast-moved: stopped at 2027: Python didn't answer\n"
   })
 }
+
+test "a thousands separator in a formula is refused" with scenarios {
+  model = "cause Prices: rent\nforecast = min(rent, 1,500)\n"
+  advice = "remove the comma or put a space after it"
+  with_files(() => {
+    expect run_on(model, "assumption,2027\nrent,1200\n", "assumption,2027\nrent,1390\n")
+      == refusal("model:2:23: this looks like a thousands separator: {advice}")
+  })
+}

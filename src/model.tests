@@ -127,3 +127,64 @@ test "a cause's name can't pass for a flag or for the rounding line" {
   expect mistake("cause (Rounding): b")
     == "1:6: the name (rounding) is taken by a line of the report"
 }
+
+// A formula with N in each kind of place where a number can stand.
+const places: List<Text> = [
+  "N",
+  "(a + N) * 2",
+  "min(N)",
+  "min(N, a)",
+  "max(a,N)",
+  "max(a, -N, 0)",
+  "min(a, 2 ^ N)",
+  "if(N < a, 1, 0)",
+  "if(a < N, 0)",
+  "if(a < 1, N)",
+  "if(a < 1, 0, N)",
+  "previous(a, N)",
+  "previous(a, max(0, a * N))",
+]
+
+test "no number is split at its thousands separators, wherever it stands" (over: u32) {
+  number = (1000 + Int(over)).with_commas() + each("", ".25", "%")
+  for place in places {
+    (before, _) = place.cut('N')
+    (first_group, _) = number.cut(',')
+    column = "forecast = {before}{first_group},".size
+    message = mistake("cause A: a\nforecast = {place.replace("N", number)}")
+    expect message.starts_with("2:{column}: ") and message.contains("remove the comma")
+  }
+}
+
+test "any other comma means the same with a space beside it or without" {
+  (left, ends_in_number) = each(
+    ("0", true),
+    ("1250", true),
+    ("x1 * 2.5", true),
+    ("5%", true),
+    ("x1", false),
+    ("(1)", false),
+  )
+
+  (right, starts_with_three_digits) = each(
+    ("5", false),
+    ("50", false),
+    ("100", true),
+    ("000 + 1", true),
+    ("125.5", true),
+    ("1000", false),
+    ("1.5", false),
+    ("10%", false),
+    ("-100", false),
+    ("x1", false),
+  )
+
+  start = "cause A: x1\nforecast = max({left}"
+  spaced = parse("{start}, {right})")
+  expect parse("{start} ,{right})") == spaced and parse("{start},\n{right})") == spaced
+  if ends_in_number and starts_with_three_digits {
+    expect mistake("{start},{right})").contains("put a space after it")
+  } else {
+    expect parse("{start},{right})") == spaced
+  }
+}

@@ -48,6 +48,8 @@ None.
   they're interrupted or memory runs out. A year works out the carried formulas of every earlier
   year, even of one that was withheld, so such a power there holds up the later years too.
 - Any power that isn't whole is undefined, even `4 ^ 0.5`.
+- A formula is refused at a comma that's straight after a number and straight before exactly three
+  digits. The number may have a point or a `%`, and so may the digits, as in `5%,100` or `1,500.25`.
 - In a set, `1/3%` is a third of a percent. In a formula, it's 1 divided by 3%.
 - The heading's change is the difference of the two printed forecasts, so it can be one last digit
   away from the exact change. A half rounds away from zero.

@@ -94,6 +94,10 @@ A formula can use `year`, the assumptions and formulas above it, `+ - * / ^`, pa
 `min(a, b, …)`, `max(a, b, …)`, `previous(NAME, FIRST)` and `if(a < b, c, d)`, which compares by
 `< <= = <> >= >`. It can go on over several lines.
 
+Write a number with no thousands separator, and with a point for its decimals. `0,5` and `1, 500` are
+each two numbers. A comma that's straight after a number and straight before exactly three digits is
+refused, as in `min(rent, 1,500)` or even `max(0,100)`. Remove the comma, or put a space after it.
+
 The forecast uses whatever it mentions, directly or through other formulas, including any part of an
 `if` or a `previous`. An assumption that it doesn't use contributes nothing, which could pass for a
 finding. So each one gets a line on standard error, and the report goes on as usual:

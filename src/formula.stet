@@ -39,6 +39,7 @@ pub data LookBack { name: Text, offset: Size }
 pub data Scope { known: Set<Text>, look_backs: List<LookBack> = [] }
 
 pub const name_characters = ascii_set_where(c => c is 'a'..='z' | 'A'..='Z' | '0'..='9' | '_')
+const digit_characters = ascii_set("0123456789")
 const number_characters = ascii_set("0123456789.%")
 
 // Reads the name of an assumption, a formula or a function.
@@ -114,9 +115,9 @@ fn read_atom(edit input: Scanner, edit scope: Scope) -> List<Step> {
   start = input.offset()
   digits = input.eat_while(number_characters)
   if not digits.is_empty() {
-    return [
-      :number(fraction.parse(digits) else fail input.error_at(start, "{digits} isn't a number")),
-    ]
+    number = fraction.parse(digits) else fail input.error_at(start, "{digits} isn't a number")
+    check_for_thousands_separator(input)
+    return [:number(number)]
   }
 
   name = read_name(edit input) catch _ { fail input.error("expected a number, a name or (") }
@@ -139,6 +140,16 @@ fn read_atom(edit input: Scanner, edit scope: Scope) -> List<Step> {
 
   input.expect_token(")")
   steps
+}
+
+// The input is just past a number. Among a function's arguments, 1,500 would be read as 1 and 500.
+fn check_for_thousands_separator(input: Scanner) {
+  after_comma = input.rest.strip_prefix(",") else return
+  if after_comma.bytes.skip(0, digit_characters) == 3 {
+    fail input.error(
+      "this looks like a thousands separator: remove the comma or put a space after it"
+    )
+  }
 }
 
 // Reads the two or more arguments of min or max.

@@ -150,7 +150,7 @@ fn read_new_name(edit input: Scanner, known: Set<Text>) -> Text {
   name
 }
 
-// Whatever follows a cause or a formula has to start a line, so that `1,000` and `2 x` are refused
+// Whatever follows a cause or a formula has to start a line, so that `1 000` and `2 x` are refused
 // where they stand.
 fn expect_line_break(edit input: Scanner, or_else: Str) {
   if input.skip_to_token() is none { return }

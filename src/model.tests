@@ -41,7 +41,8 @@ test mistake {
   "cause A\u{1b}: a"       => "1:6: a cause's name can't have a control character"
   "cause A a\n"            => "1:10: expected a cause's name and a colon, as in `cause Prices: rent, fee`"
   "cause A: a b"           => "1:12: expected a comma or the end of the line"
-  "forecast = 1,000"       => "1:13: expected an operator or the end of the line"
+  "forecast = 1,000"       => "1:13: this looks like a thousands separator: remove the comma or put a space after it"
+  "forecast = 0,5"         => "1:13: expected an operator or the end of the line"
   "x = 1\nforecast = 2 x"  => "2:14: expected an operator or the end of the line"
   "forecast = forecast"    => "1:12: forecast isn't an assumption or a formula above this one"
   "forecast = x\nx = 1"    => "1:12: x isn't an assumption or a formula above this one"

@@ -1234,3 +1234,47 @@ test "a thousands separator in a formula is refused" with scenarios {
       == refusal("model:2:23: this looks like a thousands separator: {advice}")
   })
 }
+
+test "a ruled line in a formula is refused" with scenarios {
+  model = """
+    cause Benefits: benefits, admin
+    cause Fees: fees
+    forecast = benefits
+        + admin
+        ---------  # subtotal
+        - fees
+    """
+  old_set = "assumption,2027\nbenefits,1000\nadmin,50\nfees,100\n"
+  new_set = "assumption,2027\nbenefits,1000\nadmin,50\nfees,150\n"
+  advice = "remove it or put # before it"
+  with_files(() => {
+    expect run_on(model, old_set, new_set)
+      == refusal("model:5:5: a line of dashes would be read as minus signs: {advice}")
+  })
+}
+
+test "other commas and dashes still work" with scenarios {
+  model = """
+    # ---------- in dollars, such as 1,500
+    cause Prices: x1
+    cause Fees: fees
+    capped = min(x1,500) + max(0,1000) + if(x1<450,1,0) + max(0, 100)
+    forecast = capped--2
+        -
+        fees
+    """
+  old_set = "assumption,2027\nx1,400\nfees,100\n"
+  new_set = "assumption,2027\nx1,600\nfees,150\n"
+  stdout = """
+    2027: the forecast rose by 49.00
+      Old forecast  1,403.00
+        Prices        +99.00  x1: 400 to 600
+        Fees          -50.00  fees: 100 to 150
+      New forecast  1,452.00
+
+    """
+
+  with_files(() => {
+    expect run_on(model, old_set, new_set) == CommandResult { stdout }
+  })
+}

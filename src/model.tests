@@ -189,3 +189,49 @@ test "any other comma means the same with a space beside it or without" {
     expect parse("{start},{right})") == spaced
   }
 }
+
+const long_model = """
+  cause A: a,
+    b
+  net = a
+    + b
+    - 1
+  forecast = max(
+    net,
+    2 *
+    b)
+  """
+
+fn with_line(text: Str, at: Size) -> Text {
+  var lines = long_model.lines().map(line => "{line}")
+  lines.insert(at, text)
+  lines.join("\n")
+}
+
+type RuleLength = Int where 2 <= it <= 120
+
+test "a ruled line of any mark, anywhere, is refused or changes nothing" (length: RuleLength) {
+  for mark in "-=_+*/^.~#%<>|–—─−".chars {
+    for gap in ["", " "] {
+      for at in 0..=long_model.lines().size {
+        ruled = parse(with_line("  " + "{mark}{gap}".repeat(length), at)) catch _ { continue }
+        expect ruled == parse(long_model)
+      }
+    }
+  }
+}
+
+test "a line of dashes is refused where it starts, whatever blanks and comment it has" {
+  indent = each("", "  ", "\t", "\u{a0}")
+  line = indent + each("--", "---", "- -", "-- \t--") + each("", " ", "\r", "# a", "  # - b")
+  for at in 0..=long_model.lines().size {
+    expect mistake(with_line(line, at))
+      .starts_with("{at + 1}:{indent.char_count() + 1}: a line of dashes")
+  }
+}
+
+test "dashes are let be if there's just one, or more on their line, or in a comment" {
+  formula = each("a - -b", "a--b", "a\n-\n-\nb", "a\n- # --\n-b", "a\n--b", "a --\n# ---\nb")
+  expect parse("cause --: a, b\nforecast = {formula}").formulas
+    == parse("cause A: a, b\nforecast = a - (-b)").formulas
+}

@@ -70,6 +70,8 @@ None.
 - After "if applied after", a name that has the word `and` or a `"` is quoted, as in a CSV file.
 - A line ends with LF or CR LF. A model is refused if a line goes on after a lone CR, or after
   another character that an editor may show as a line break.
+- A model is refused if a line has only two or more dashes, apart from blanks and a comment. Blanks
+  between the dashes make no difference, so `- - -` is refused too.
 - A formula can nest 500 levels deep, counting itself as the first.
 - `--decimals` goes up to 255, and `--exact` overrides it.
 - Unused assumptions are named once the input is accepted, before any year, in ASCII order, so `Z`

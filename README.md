@@ -92,7 +92,8 @@ doubles the output, and can take two or three times as long.
 
 A formula can use `year`, the assumptions and formulas above it, `+ - * / ^`, parentheses,
 `min(a, b, …)`, `max(a, b, …)`, `previous(NAME, FIRST)` and `if(a < b, c, d)`, which compares by
-`< <= = <> >= >`. It can go on over several lines.
+`< <= = <> >= >`. It can go on over several lines. A line of just two or more dashes would be read as
+minus signs, so it's refused. To rule a line, make it a comment: `# ------`.
 
 Write a number with no thousands separator, and with a point for its decimals. `0,5` and `1, 500` are
 each two numbers. A comma that's straight after a number and straight before exactly three digits is

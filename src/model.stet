@@ -22,6 +22,7 @@ pub type Model {
 pub fn parse(text: Str) -> Model {
   var input = scan.new(text.trim_prefix("\u{feff}"), scan.Comments { line: "#" })
   check_line_ends(input)
+  check_for_ruled_lines(input)
 
   var model = Model { groups: [], formulas: [], carried: Set() }
   var scope = Scope { known: Set.of(["year"]) }
@@ -91,6 +92,22 @@ fn check_line_ends(take input: Scanner) {
     end = input.offset()
     if not unicode.trim(input.eat_until('\n')).is_empty() {
       fail input.error_at(end, "a line has to end with LF or CR LF")
+    }
+
+    _ = input.eat("\n")
+  }
+}
+
+// A formula can go on over several lines, so a rule under a subtotal could reverse the next term.
+fn check_for_ruled_lines(take input: Scanner) {
+  while not input.is_at_end() {
+    start = input.offset()
+    (line, _) = input.eat_until('\n').cut('#')
+    if line.count("-") >= 2 and line.replace("-", "").is_blank() {
+      fail input.error_at(
+        start + line.find_or_end('-'),
+        "a line of dashes would be read as minus signs: remove it or put # before it",
+      )
     }
 
     _ = input.eat("\n")

@@ -1043,6 +1043,81 @@ test "a total follows a model that looks back, and the threshold for a flag" wit
   })
 }
 
+test "a cause whose years offset each other is starred in the total" with scenarios {
+  model = "cause Prices: p\ncause Timing: q\nforecast = p * q\n"
+  old_set = "assumption,2027,2028\np,10,10\nq,100,100\n"
+  new_set = "assumption,2027,2028\np,10,14\nq,45,150\n"
+  years = """
+    2027: the forecast fell by 550.00
+      Old forecast  1,000.00
+        Timing       -550.00  q: 100 to 45
+        Prices          0.00  unchanged
+      New forecast    450.00
+
+    2028: the forecast rose by 1,100.00
+      Old forecast  1,000.00
+        Timing       +600.00  q: 100 to 150
+        Prices       +500.00  p: 10 to 14
+      New forecast  2,100.00
+
+    """
+  starred = """
+    Total of 2 years, 2027 to 2028: the forecast rose by 550.00
+      Old forecast  2,000.00
+        Prices       +500.00
+      * Timing        +50.00
+      New forecast  2,550.00
+      * Timing may depend heavily on the other causes, since its years offset each other.
+
+    """
+  steady = """
+    Total of 2 years, 2027 to 2028: the forecast rose by 550.00
+      Old forecast  2,000.00
+        Prices       +500.00
+        Timing        +50.00
+      New forecast  2,550.00
+
+    """
+
+  // Timing's effects span 200 in all, which is exactly 400% of its total.
+  (options, total) =
+    each(("", starred), ("--flag-above 399", starred), ("--flag-above 400", steady))
+  with_files(() => {
+    expect run_on(model, old_set, new_set, "--total {options}")
+      == CommandResult { stdout: "{years}\n{total}" }
+  })
+}
+
+test "a total is withheld though the years on both sides are explained" with scenarios {
+  model = "cause Funding: budget\ncause Caseload: people\nforecast = budget / people\n"
+  old_set = "assumption,2027,2028,2029\nbudget,100,100,100\npeople,10,10,10\n"
+  new_set = "assumption,2027,2028,2029\nbudget,120,120,120\npeople,10,0,10\n"
+  stdout = """
+    2027: the forecast rose by 2.00
+      Old forecast  10.00
+        Funding     +2.00  budget: 100 to 120
+        Caseload     0.00  unchanged
+      New forecast  12.00
+
+    2028: withheld, because forecast divides by zero in this mixture
+      Caseload  new  people = 0
+      Funding   old  budget = 100
+
+    2029: the forecast rose by 2.00
+      Old forecast  10.00
+        Funding     +2.00  budget: 100 to 120
+        Caseload     0.00  unchanged
+      New forecast  12.00
+
+    Total of 3 years, 2027 to 2029: withheld, because 2028 is withheld
+
+    """
+
+  with_files(() => {
+    expect run_on(model, old_set, new_set, "--total") == CommandResult { exit_code: 1, stdout }
+  })
+}
+
 // Returns what --total adds to the report, after checking that it changes nothing else.
 fn total_of(budget: Budget, options: Str) -> Text {
   usual = run_budget(budget, options)

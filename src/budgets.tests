@@ -110,6 +110,24 @@ pub fn draw_tangled(seed: u64) -> Budget {
   budget
 }
 
+// A product of three causes, each revised a little, up in some years and down in others. So a
+// cause is mostly steady in each year, and its years often nearly cancel.
+pub fn draw_offsetting(seed: u64) -> Budget {
+  var rng = random.new(seed), budget = Budget { causes: ["A", "B", "C"], inputs: [], formulas: [] }
+  for at, cause in budget.causes {
+    var input = Input { name: "x{at}", cause, old_values: [], new_values: [] }
+    for _ in years {
+      input.old_values.push("{rng.between(9, 11)}/7")
+      input.new_values.push("{rng.between(8, 12)}/7")
+    }
+
+    budget.inputs.push(input)
+  }
+
+  product = Expression.infix(:infix(:name("x0"), "*", :name("x1")), pick(edit rng, ["*", "/"]), :name("x2"))
+  Budget { ..budget, formulas: [Definition { name: "forecast", expression: product }] }
+}
+
 fn draw_expression(edit rng: Rng, names: Names, depth: Int) -> Expression {
   if not names.for_previous.is_empty() and rng.chance(0.12) {
     return :previous(pick(edit rng, names.for_previous), draw_expression(edit rng, names, depth))

@@ -1167,6 +1167,37 @@ test "150 totals agree with the plain version, and between them have every kind 
   })
 }
 
+test "a cause whose total depends heavily on the order is starred in the total" (
+  seed: u64,
+  flag_above: u8,
+) with scenarios {
+  with_files(() => {
+    budget = each(budgets.draw_offsetting(seed), budgets.draw(seed, may_look_back: true))
+    total = total_of(budget, "--flag-above {flag_above}")
+    if total.contains("withheld") { return }
+    for cause in plain_report.unsteady_in_total(budget, flag_above) {
+      expect total.contains("\n  * {cause}  ")
+    }
+  })
+}
+
+test "100 totals whose years offset agree with the plain version, and mix both kinds of note"
+    with scenarios {
+  with_files(() => {
+    var totals = List<Text>()
+    for seed in 0..100 {
+      budget = budgets.draw_offsetting(u64(seed))
+      total = total_of(budget, "--exact --flag-above {seed}")
+      expect total.lines().map(line => line.words().list().join(" "))
+        == plain_report.total_lines(budget, flag_above: seed)
+      totals.push(total)
+    }
+
+    expect totals.any(total => total.contains("each other.\n  * B depends"))
+    expect totals.any(total => total.contains("9.\n  * B may depend"))
+  })
+}
+
 test "a total asks nothing more of Python" with scenarios {
   with_files(() => {
     expect run_command("model old new --total").exit_code == 0

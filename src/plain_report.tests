@@ -138,10 +138,12 @@ fn Year.share(self, cause: Str) -> Share {
   Share { cause, average: product(total, number("1/{effects.size}")), lowest, highest }
 }
 
-fn Share.is_flagged(self, flag_above: Int) -> Bool {
-  span = difference(@highest.amount, @lowest.amount)
-  compare(span, product(number("{flag_above}%"), magnitude(@average))) > 0
+fn is_wide(span: Fraction, average: Fraction, flag_above: Int) -> Bool {
+  compare(span, product(number("{flag_above}%"), magnitude(average))) > 0
 }
+
+fn Share.span(self) -> Fraction { difference(@highest.amount, @lowest.amount) }
+fn Share.is_flagged(self, flag_above: Int) -> Bool { is_wide(@span(), @average, flag_above) }
 
 fn Year.explained(self, flag_above: Int) -> List<Text> {
   (old_forecast, new_forecast) = (@forecast([]), @forecast(@budget.causes))
@@ -189,6 +191,11 @@ pub fn total_lines(budget: Budget, flag_above: Int) -> List<Text> {
       row = "* {row}"
       when = starred.map(year => "{years[year.at]}").join(", ")
       notes.push("* {cause} depends heavily on the other causes in {when}.")
+    } else if is_wide(add_up(all.map(year => year.share(cause).span())), amount, flag_above) {
+      row = "* {row}"
+      notes.push(
+        "* {cause} may depend heavily on the other causes, since its years offset each other."
+      )
     }
 
     rows.push(row)
@@ -199,6 +206,22 @@ pub fn total_lines(budget: Budget, flag_above: Int) -> List<Text> {
     + rows
     + ["New forecast {new_forecast}"]
     + notes
+}
+
+// The causes whose effect on all the years together depends heavily on the order. This applies the
+// causes to the whole window, and never looks at one year's span. No year may be withheld.
+pub fn unsteady_in_total(budget: Budget, flag_above: Int) -> List<Text> {
+  all = years_of(budget)
+  budget.causes.filter(cause => {
+    var effects = orders_of(budget.causes).map(order => {
+      after = order[..order.find(cause) else panic("an order has every cause")]
+      add_up(all.map(year => difference(year.forecast(after + [cause]), year.forecast(after))))
+    })
+
+    effects.sort_with((a, b) => compare(a, b) < 0)
+    average = product(add_up(effects), number("1/{effects.size}"))
+    is_wide(difference(effects[effects.size - 1], effects[0]), average, flag_above)
+  })
 }
 
 fn add_up(amounts: [Fraction]) -> Fraction {

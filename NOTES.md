@@ -23,6 +23,7 @@ None.
     the whole window.
 12. An assumption is warned about just when the forecast doesn't use it.
 13. No warning changes the report or the exit code.
+14. A cause whose total depends heavily on the order is always starred in the total.
 
 ## Other rules
 - A mixture is made of whole causes: a cause's assumptions are all old or all new, in every year. So
@@ -82,4 +83,6 @@ None.
 - The total's heading counts the years that both sets cover, so with gaps it can be "3 years, 2027 to
   2035". The total comes last, even after years that aren't compared. A report that stops has none.
 - In the total, a cause is "unchanged" only if it is in every year, so revisions that cancel out get
-  a bare zero. It's starred just if it's starred in some year, and its note lists those years.
+  a bare zero. If it's starred in some year, its note lists those years. Otherwise it's starred just
+  if each year's highest effect minus its lowest adds up to more than the `--flag-above` share of the
+  size of its total. Both are exact, so a total of zero is starred if any year's effects differ.

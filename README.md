@@ -66,7 +66,18 @@ After the usual report, this prints one more table, for all the years that both 
 
 The years' exact figures are added first and rounded after, so a total can differ a little from the
 sum of the printed ones. A cause is starred if it's starred in any year, and is "unchanged" only if
-it is in every year. If a year is withheld, so is the total:
+it is in every year.
+
+A cause that's steady in each year can still have a total that depends on the order, if it saves in
+some years and costs in others. So each year's highest effect minus its lowest is added up, and if
+that's more than the `--flag-above` share of the size of its total, it's starred too:
+
+      * Timing may depend heavily on the other causes, since its years offset each other.
+
+This errs toward a star. The years' highest effects may come in different orders, and so may their
+lowest, so the total may vary less than that sum, or not at all. It never varies more.
+
+If a year is withheld, so is the total:
 
     Total of 3 years, 2027 to 2029: withheld, because 2028 is withheld
 

@@ -124,7 +124,8 @@ pub fn draw_offsetting(seed: u64) -> Budget {
     budget.inputs.push(input)
   }
 
-  product = Expression.infix(:infix(:name("x0"), "*", :name("x1")), pick(edit rng, ["*", "/"]), :name("x2"))
+  product =
+    Expression.infix(:infix(:name("x0"), "*", :name("x1")), pick(edit rng, ["*", "/"]), :name("x2"))
   Budget { ..budget, formulas: [Definition { name: "forecast", expression: product }] }
 }
 

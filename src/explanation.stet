@@ -40,8 +40,19 @@ pub fn Contribution.depends_heavily(self, percent: Size) -> Bool {
   // A cause that does the same in every order is never flagged.
   claim if low == high { not result }
 
-  span = @highest.amount.sub(@lowest.amount)
-  span.mul_int(100).compare(@amount.abs().mul_int(percent)) > 0
+  is_wide(@span(), @amount, percent)
+}
+
+pub fn Contribution.span(self) -> Integer {
+  claim result.value() == @highest.amount.value() - @lowest.amount.value()
+
+  @highest.amount.sub(@lowest.amount)
+}
+
+pub fn is_wide(span: Integer, amount: Integer, percent: Size) -> Bool {
+  claim result == (100 * span.value() > percent * amount.value().abs())
+
+  span.mul_int(100).compare(amount.abs().mul_int(percent)) > 0
 }
 
 pub type Finding = explained(Explanation) | withheld(Undefined)

@@ -10,7 +10,9 @@ pub type Figures {
   pub readonly old_forecast: Integer,
   pub readonly new_forecast: Integer,
   pub readonly amounts: List<Integer>,  // The causes' contributions, in order of name.
+  pub readonly spans: List<Integer>,    // Each one's highest effect minus its lowest, year by year.
 }
+  claim @spans.size == @amounts.size
   // The contributions add exactly to the change in the forecast.
   claim @amounts.sum(amount => amount.value()) == @new_forecast.value() - @old_forecast.value()
 
@@ -18,22 +20,27 @@ pub fn Figures.of(year: Explanation) -> Figures {
   claim result.denominator.number == year.denominator
   claim result.old_forecast == year.old_forecast and result.new_forecast == year.new_forecast
   claim result.amounts == year.contributions.map(each => each.amount)
+  claim every at, each in year.contributions {
+    result.spans[at].value() == each.highest.amount.value() - each.lowest.amount.value()
+  }
 
   Figures {
     denominator: Product.of(year.denominator),
     old_forecast: year.old_forecast,
     new_forecast: year.new_forecast,
     amounts: year.contributions.map(each => each.amount),
+    spans: year.contributions.map(each => each.span()),
   }
 }
 
-type Line = old_forecast | amount(Int) | new_forecast
+type Line = old_forecast | amount(Int) | span(Int) | new_forecast
 
 // One of the figures, as a count of 1/denominator. A cause that isn't there contributes nothing.
 spec fn units(table: Figures, line: Line) -> Int {
   match line {
     :old_forecast => table.old_forecast.value()
     :amount(at) => if 0 <= at < table.amounts.size { table.amounts[at].value() } else { 0 }
+    :span(at) => if 0 <= at < table.spans.size { table.spans[at].value() } else { 0 }
     :new_forecast => table.new_forecast.value()
   }
 }
@@ -90,6 +97,7 @@ fn Figures.plus(self, other: Figures) -> Figures {
     old_forecast: add_over(@old_forecast, mine, other.old_forecast, theirs),
     new_forecast: add_over(@new_forecast, mine, other.new_forecast, theirs),
     amounts,
+    spans: List.filled_by(@spans.size, at => add_over(@spans[at], mine, other.spans[at], theirs)),
   }
 }
 

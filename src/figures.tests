@@ -2,7 +2,7 @@ import ./fraction { Fraction }
 import ./plain_formulas
 
 // A year with two causes, in counts of 1/denominator.
-data Sample { denominator: Denominator, start: i16, first: i16, second: i16 }
+data Sample { denominator: Denominator, start: i16, first: i16, second: i16, span: u16 }
 type Denominator = Int where 1 <= it <= 360
 
 fn Sample.figures(self) -> Figures {
@@ -11,20 +11,22 @@ fn Sample.figures(self) -> Figures {
     old_forecast: Integer.from_int(@start),
     new_forecast: Integer.from_int(Int(@start) + @first + @second),
     amounts: [Integer.from_int(@first), Integer.from_int(@second)],
+    spans: [Integer.from_int(@span), Integer.from_int(0)],
   }
 }
 
 fn Figures.column(self) -> List<Fraction> {
-  ([@old_forecast] + @amounts + [@new_forecast]).map(numerator => Fraction {
+  ([@old_forecast] + @amounts + [@new_forecast] + @spans).map(numerator => Fraction {
     numerator,
     denominator: @denominator.number,
   })
 }
 
 test "years with different denominators are added exactly" {
-  thirds = Sample { denominator: 3, start: 3, first: -1, second: 0 }.figures()
-  seventieths = Sample { denominator: 70, start: 70, first: -9, second: -13 }.figures()
-  expect "{Figures.sum([thirds, seventieths]).column()}" == "[2, -97/210, -13/70, 142/105]"
+  thirds = Sample { denominator: 3, start: 3, first: -1, second: 0, span: 2 }.figures()
+  seventieths = Sample { denominator: 70, start: 70, first: -9, second: -13, span: 1 }.figures()
+  expect "{Figures.sum([thirds, seventieths]).column()}"
+    == "[2, -97/210, -13/70, 142/105, 143/210, 0]"
 }
 
 test "a sum agrees with adding each figure a year at a time" (first: Sample, rest: List<Sample>) {

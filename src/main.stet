@@ -180,7 +180,7 @@ fn print_total(years: [Int], summaries: [Summary], withheld_years: [Int], option
   // notation that the user asked for.
   claim before report.totaled(exact, notation) {
     withheld_years.is_empty()
-      and exact == Total.of(summaries)
+      and exact == Total.of(summaries, options.flag_above)
       and if options.exact {
         notation is :fractions(_) and notation.scale() == exact.figures.denominator.number
       } else {
@@ -194,7 +194,7 @@ fn print_total(years: [Int], summaries: [Summary], withheld_years: [Int], option
   }
 
   if withheld_years.is_empty() {
-    exact = Total.of(summaries)
+    exact = Total.of(summaries, options.flag_above)
     print(report.totaled(exact, options.notation(exact.figures.denominator)))
   } else {
     print(report.total_withheld(years, withheld_years))

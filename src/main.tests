@@ -1193,8 +1193,12 @@ test "100 totals whose years offset agree with the plain version, and mix both k
       totals.push(total)
     }
 
-    expect totals.any(total => total.contains("each other.\n  * B depends"))
-    expect totals.any(total => total.contains("9.\n  * B may depend"))
+    // Each kind of note comes before the other in some total.
+    around = totals
+      .filter(total => total.count("may depend") == 1)
+      .map(total => total.cut_text("may depend"))
+    expect around.any(((before, _)) => before.contains("depends heavily"))
+    expect around.any(((_, after)) => after is some(rest) and rest.contains("depends heavily"))
   })
 }
 

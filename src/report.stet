@@ -90,7 +90,7 @@ pub fn totaled(exact: Total, notation: Notation) -> Text {
   claim before lay_out(_, _, notes, _) {
     notes == order
       .map(at => exact.causes[at])
-      .filter(cause => not cause.starred_in.is_empty())
+      .filter(cause => cause.is_starred())
       .map(cause => years_note(cause))
   }
 
@@ -102,14 +102,13 @@ pub fn totaled(exact: Total, notation: Notation) -> Text {
     invariant notes
       == order[..place]
         .map(each => exact.causes[each])
-        .filter(each => not each.starred_in.is_empty())
+        .filter(each => each.is_starred())
         .map(each => years_note(each))
 
     cause = exact.causes[at]
-    is_starred = not cause.starred_in.is_empty()
-    if is_starred { notes.push(years_note(cause)) }
+    if cause.is_starred() { notes.push(years_note(cause)) }
     rows.push(Row {
-      label: label_for(cause.name, is_starred),
+      label: label_for(cause.name, cause.is_starred()),
       figure: rounded.amounts[at],
       revisions: if cause.is_revised { [] } else { ["unchanged"] },
     })
@@ -121,7 +120,8 @@ pub fn totaled(exact: Total, notation: Notation) -> Text {
 
 spec fn is_row_for(row: Row, cause: CauseInTotal) -> Bool {
   name = cause.name
-  (if cause.starred_in.is_empty() { row.label == "  {name}" } else { row.label == "* {name}" })
+  is_steady = cause.starred_in.is_empty() and not cause.has_wide_span
+  (if is_steady { row.label == "  {name}" } else { row.label == "* {name}" })
     and (if cause.is_revised { row.revisions.is_empty() } else { row.revisions == ["unchanged"] })
 }
 
@@ -137,6 +137,10 @@ fn total_of(years: [Int]) -> Text {
 }
 
 fn years_note(cause: CauseInTotal) -> Text {
+  if cause.starred_in.is_empty() {
+    return "* {cause.name} may depend heavily on the other causes, since its years offset each other.\n"
+  }
+
   "* {cause.name} depends heavily on the other causes in {listed(cause.starred_in)}.\n"
 }
 

@@ -1,6 +1,6 @@
 // The total of the years that both sets cover, made from what was already found for each.
 import ./cause { is_unchanged }
-import ./explanation { Explanation }
+import ./explanation { Explanation, is_wide }
 import ./figures { Figures, is_sum_of }
 
 pub data CauseInYear { name: Text, is_revised: Bool, is_starred: Bool }
@@ -28,11 +28,19 @@ pub fn Summary.of(year: Int, exact: Explanation, flag_above: Size) -> Summary {
   }
 }
 
-pub data CauseInTotal { name: Text, is_revised: Bool, starred_in: List<Int> }
+pub data CauseInTotal {
+  name: Text,
+  is_revised: Bool,
+  starred_in: List<Int>,
+  has_wide_span: Bool,  // Whether its years' spans add up to too large a share of its total.
+}
+
+// A total can depend heavily on the order though no year does, if the years offset each other.
+pub fn CauseInTotal.is_starred(self) -> Bool { not @starred_in.is_empty() or @has_wide_span }
 
 pub data Total { years: List<Int>, figures: Figures, causes: List<CauseInTotal> }
 
-pub fn Total.of(summaries: [Summary]) -> Total {
+pub fn Total.of(summaries: [Summary], flag_above: Size) -> Total {
   require not summaries.is_empty()
   require summaries.all(each => each.names() == summaries[0].names())
 
@@ -49,13 +57,21 @@ pub fn Total.of(summaries: [Summary]) -> Total {
         == summaries.filter(each => each.causes[at].is_starred).map(each => each.year)
   }
 
+  claim every at, cause in result.causes {
+    cause.has_wide_span
+      == (100 * result.figures.spans[at].value()
+        > flag_above * result.figures.amounts[at].value().abs())
+  }
+
+  sum = Figures.sum(summaries.map(each => each.figures))
   Total {
     years: summaries.map(each => each.year),
-    figures: Figures.sum(summaries.map(each => each.figures)),
+    figures: sum,
     causes: List.filled_by(summaries[0].causes.size, at => CauseInTotal {
       name: summaries[0].causes[at].name,
       is_revised: summaries.any(each => each.causes[at].is_revised),
       starred_in: summaries.filter(each => each.causes[at].is_starred).map(each => each.year),
+      has_wide_span: is_wide(sum.spans[at], sum.amounts[at], flag_above),
     }),
   }
 }

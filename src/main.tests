@@ -2,6 +2,7 @@
 import big { Integer }
 import random
 import sim
+import tasks
 import server/scenarios { CommandResult, read_file, run_command, start_command, write_file }
 import ./budgets { Budget, Definition, Input }
 import ./mixtures { Averages, Mixtures, Undefined }
@@ -468,6 +469,64 @@ test "whichever year Python dies in, the report stops there and says so" with sc
       run = run_command("model old new")
       expect run.exit_code == 3 and run.stdout.count("withheld") == finished
       expect run.stderr.contains("forecast-moved: stopped at {years[finished]}: ")
+    })
+  }
+}
+
+// Takes this long over each year from 2027, and then passes the question on.
+type SlowPython { delays: List<Duration> }
+
+SlowPython is Mixtures {
+  fn average(
+    self,
+    formulas: [Formula],
+    year: Int,
+    past: Past,
+    revised: [Cause],
+    unchanged: [Cause],
+  ) -> Mixtures.average {
+    _ = tasks.sleep(@delays[year - 2027])
+    Mixtures.average(formulas, year, past, revised, unchanged)
+  }
+}
+
+fn slow_warning(year: Int) -> Text {
+  "forecast-moved: {year} is slow to work out exactly, and the run may take very long; see README.md\n"
+}
+
+table Pace | delay: Duration {
+  quick    | 0s
+  nearly   | 4s
+  slow     | 6s
+  slowest  | 20s
+}
+
+test "the first year to take five seconds gets the only warning, and nothing else changes" (
+  seed: u64,
+  paces: [Pace; 3],
+) with scenarios {
+  budget = budgets.draw(seed, may_look_back: true)
+  var expected = CommandResult {}
+  with_files(() => { expected = run_budget(budget, "--total") })
+  if paces.find_where(pace => pace.delay >= 5s) is some(at) {
+    expected.stderr.add(slow_warning(2027 + at))
+  }
+
+  with Mixtures = SlowPython { delays: paces.map(pace => pace.delay) } {
+    with_files(() => { expect run_budget(budget, "--total") == expected })
+  }
+}
+
+test "a slow year is warned about at five seconds, while it's still being worked out"
+    with scenarios {
+  sim.set_max_delay(0ms)
+  with Mixtures = SlowPython { delays: [1h] } {
+    with_files(() => {
+      process = start_command("model old new")
+      expect process.wait_for_exit(4900ms) is none and process.stderr() == ""
+      expect process.wait_for_exit(200ms) is none and process.stderr() == slow_warning(2027)
+      expect process.wait_for_exit(2h) == 0 and process.stderr() == slow_warning(2027)
+      expect process.stdout().starts_with("2027: the forecast rose by 15.00")
     })
   }
 }

@@ -53,3 +53,6 @@ debt = previous(debt, 30000) + forecast + deficit
 """
 revisions = {"base": ("3.1%", "3.4%"), "growth": ("4%", "3.8%"), "deficit": (800, 900)}
 expect_warning(DEBT, range(2027, 2047), revisions)
+
+# Python soon has this answer. It's putting it in lowest terms and into digits that takes minutes.
+expect_warning("cause A: a\nforecast = a * (2 / 3) ^ 12000000", [2027], {"a": (1, 1)}, "--exact")

@@ -78,6 +78,9 @@ None.
 - Unused assumptions are named once the input is accepted, before any year, in ASCII order, so `Z`
   comes before `a`. A mention counts even if it can't matter, as in `0 * a`.
 - A year with 16 or more revised causes gets a warning on standard error, and is still worked out.
+- The first year to take five seconds gets a warning right then, and no later one does. That's time
+  by the clock, in Python or in writing the figures out. It leaves out waiting for the report's
+  reader, such as a pager. Reading the files and adding up the total aren't years, so they get none.
 - If Python crashes or runs out of memory, the years already printed stand, and no later one is
   tried. The crash's details go to standard error, and then a line that names the year.
 - The total's heading counts the years that both sets cover, so with gaps it can be "3 years, 2027 to

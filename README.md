@@ -39,14 +39,39 @@ If a mixture divides by zero, or raises a number to a power that isn't whole, th
 mixture in place of an explanation. The exit code is then 1. It's 2 for bad input, and 3 if the
 report couldn't be finished.
 
-Each revised cause at least doubles the work. For a short product, a year with 12 takes under a
-second, and one with 18 about half a minute. If the causes all feed a divisor, the exact fractions
-grow too, and each cause can make it four times slower. Discounting over 30 years at such a rate
-takes a few seconds with 10 causes, and a minute with 12.
+## When a run is slow
+Figures are exact, and nothing limits the work. The first time that a year has taken five seconds,
+the command says so on standard error, and carries on:
 
-A model that looks back works out the earlier years again for each year, so its time grows with the
-square of their number. If ten revised causes all feed one index, ten years take about four seconds,
-and thirty take half a minute.
+    forecast-moved: 2040 is slow to work out exactly, and the run may take very long; see README.md
+
+If you interrupt it, the years already printed stand. Fewer `--decimals` won't help, since rounding
+comes last. These are what make a run slow, with times measured on one machine.
+
+**Many causes.** Each revised cause at least doubles the work, and a year with 16 or more gets a
+warning before it starts. For a short product, a year with 12 takes under a second, and one with 18
+about half a minute. If the causes all feed a divisor, the exact fractions grow too, and each cause
+can make it four times slower. Group the assumptions into fewer causes.
+
+**A balance that feeds its own rate,** such as a debt whose interest rate rises with the debt. Its
+digits double every year, so each year takes about four times as long as the one before. With three
+causes, the 14th year took 5 seconds and the 16th took 76, so the 20th would take hours. Cut both sets
+to fewer years, or give the rate as an assumption for each year, with which all 20 took a tenth of a
+second. The rate then no longer responds to the other causes.
+
+**Large powers.** With four causes, a year of 30-year loans that compound daily, as in
+`(1 + rate / 365) ^ (365 * 30)`, took 27 seconds. Compounding monthly took a tenth of a second, and
+moved the change by half a percent. Use longer periods, or work the factor out elsewhere and give it
+as an assumption. `--exact` also has to write long figures out: `(2 / 3) ^ 3000000` took ten seconds
+with it, and under one without.
+
+**Rates with many digits,** such as the 15 that a spreadsheet exports. One year of discounting over
+30 years, at a rate that 12 causes feed, took 7 minutes with 15 significant digits, 82 seconds with 6,
+and 10 seconds with 3. Round the rates to the digits that matter before you export them.
+
+**Many years that look back.** The earlier years are worked out again for each year, so the time
+grows at least with the square of their number. If ten revised causes all feed one index, ten years
+take about four seconds, and thirty take half a minute.
 
 ## A total for the budget window
     tmp/main example/housing.model example/old.csv example/new.csv --total

@@ -98,20 +98,46 @@ fn warn(message: Str) { io.print_error("forecast-moved: {message}") }
 // than a few seconds a year.
 const many_causes = 16
 
-fn warn_if_slow(year: Int, causes: [Cause]) {
+fn warn_if_many_causes(year: Int, causes: [Cause]) {
   count = causes.count(cause => cause.is_revised())
   if count >= many_causes {
     warn("{year} has {count} revised causes, so its 2^{count} mixtures may take a long time")
   }
 }
 
-fn print_year(
+const slow_year = 5s
+
+// Runs a year's work, and warns as soon as it has been slow. The work has to wait or yield, or the
+// warning would be held up until it ends.
+fn warn_if_slow<R, E>(year: Int, edit has_warned: Bool, work: fn() -> R fails E) -> R {
+  if has_warned { return work() }
+
+  (answer, was_slow) = tasks.all(
+    () => {
+      done = work()
+      tasks.cancel_siblings()
+      done
+    },
+    () => {
+      if tasks.sleep(slow_year) is not :woke { return false }
+      warn("{year} is slow to work out exactly, and the run may take very long; see README.md")
+      true
+    },
+  )
+
+  has_warned = was_slow
+  answer
+}
+
+data YearReport { finding: Finding, text: Text }
+
+fn report_year(
   formulas: [Formula],
   year: Int,
   past: Past,
   causes: [Cause],
   options: Options,
-) -> Finding {
+) -> YearReport {
   proved require causes.all_distinct(cause => cause.name)
 
   // What's reported is what was found for this year, with the user's threshold for a flag.
@@ -141,16 +167,16 @@ fn print_year(
 
   // The total is given the same finding.
   claim if succeeds {
-    last explanation.explain(formulas, year, past, causes) returned result
+    last explanation.explain(formulas, year, past, causes) returned finding
+      and finding == result.finding
   }
 
-  // That report is printed, and nothing else is.
-  claim print.calls.size <= 1
+  // The text is that report, and nothing else.
   claim if succeeds {
-    if result is :withheld(_) {
-      last report.withheld returned text and print(text) returned _
+    if result.finding is :withheld(_) {
+      last report.withheld returned text and text == result.text
     } else {
-      last report.explained returned text and print(text) returned _
+      last report.explained returned text and text == result.text
     }
   }
 
@@ -163,14 +189,51 @@ fn print_year(
     fail stopped_at(year, problem)
   }
 
-  match finding {
+  text = match finding {
     :explained(exact) => {
       notation = options.notation(Product.of(exact.denominator))
-      print(report.explained(year, exact, notation, options.flag_above))
+      report.explained(year, exact, notation, options.flag_above)
     }
-    :withheld(mixture) => print(report.withheld(year, causes, mixture))
+    :withheld(mixture) => report.withheld(year, causes, mixture)
   }
 
+  YearReport { finding, text }
+}
+
+fn print_year(
+  year: Int,
+  model: Model,
+  old_set: AssumptionSet,
+  new_set: AssumptionSet,
+  options: Options,
+  edit has_warned: Bool,
+) -> Finding {
+  // The year's report is printed, and nothing else is. The total is given the same finding.
+  claim print.calls.size <= 1
+  claim if succeeds {
+    any report_year(_, reported_year, _, _, _) returned done {
+      reported_year == year and print(done.text) returned _ and done.finding == result
+    }
+  }
+
+  YearReport { finding, text } = warn_if_slow(year, edit has_warned, () => {
+    past = assumptions.past_of(year, model, old_set)
+    causes = assumptions.causes_in(year, model, old_set, new_set)
+    warn_if_many_causes(year, causes)
+
+    // If Python runs out of memory or is killed, the call to it panics. Writing out long figures
+    // can be as slow as Python is, so that has to yield.
+    tasks.isolated_yielding(
+      tasks.Limits {},
+      forever,
+      () => report_year(model.formulas, year, past, causes, options),
+    )
+  }) catch tasks.StopReport(_) {
+    fail stopped_at(year, "the calculation crashed, perhaps for lack of memory")
+  }
+
+  // Waiting for a reader, such as a pager, is no part of working the year out.
+  print(text)
   finding
 }
 
@@ -213,7 +276,7 @@ fn run(options: Options) -> Exit {
 
   for name in model.unused_assumptions() { warn("the forecast doesn't use {name}") }
 
-  var summaries = List<Summary>(), withheld_years = List<Int>()
+  var summaries = List<Summary>(), withheld_years = List<Int>(), has_warned = false
   for index, year in Set.of(old_set.years() + new_set.years()).keys().sorted() {
     if index > 0 { print("\n") }
     if not (old_set.covers(year) and new_set.covers(year)) {
@@ -221,17 +284,7 @@ fn run(options: Options) -> Exit {
       continue
     }
 
-    past = assumptions.past_of(year, model, old_set)
-    causes = assumptions.causes_in(year, model, old_set, new_set)
-    warn_if_slow(year, causes)
-
-    // If Python runs out of memory or is killed, the call to it panics.
-    finding = tasks.isolated(
-      () => print_year(model.formulas, year, past, causes, options)
-    ) catch tasks.StopReport(_) {
-      fail stopped_at(year, "the calculation crashed, perhaps for lack of memory")
-    }
-
+    finding = print_year(year, model, old_set, new_set, options, edit has_warned)
     match finding {
       :explained(exact) => if options.total {
         summaries.push(Summary.of(year, exact, options.flag_above))

@@ -182,6 +182,9 @@ that Python's figures are refused just when they fail this check or leave out a 
 The proofs say nothing of what Python works out, so a wrong split that still adds up would pass them.
 They start once the files are read, and stop before the report is put into words and digits.
 
+**Proved about unused assumptions:** one is listed as unused just when no chain of mentions leads to
+it from the forecast. Writing a warning for each on that list, in order of name, is only tested.
+
 **Proved about what Python is given:**
 - No two causes have the same name. Each gets its own assumptions' values for the year, the old from
   the old set and the new from the new. A carried assumption gets those of each earlier year too, and

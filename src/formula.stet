@@ -28,6 +28,11 @@ pub data Formula { name: Text, steps: List<Step> }
 // The names that the formula reads, in its own year or the one before, whichever branches are
 // chosen.
 pub fn Formula.mentions(self) -> List<Text> {
+  claim every name: Text {
+    result.has(name)
+      == any step in @steps { step is :load(each) | :previous(each, _) and each == name }
+  }
+
   @steps.filter_map(step => if step is :load(name) | :previous(name, _) { name } else { none })
 }
 

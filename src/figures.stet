@@ -67,6 +67,31 @@ pub spec fn is_sum_of(total: Figures, years: [Figures]) -> Bool {
   }
 }
 
+// The sum of one amount for each year, as a count of 1/denominator of the total. Each is given as a
+// count of 1/denominator of its own year.
+pub spec fn in_total(amounts: [Int], total: Figures, years: [Figures]) -> Int {
+  range_list(0, min(amounts.size, years.size))
+    .sum(at => amounts[at] * (denominator_of(total) / denominator_of(years[at])))
+}
+
+// Whether each year has an amount, which is at most the span of the cause's effects in that year.
+pub spec fn are_within_spans(amounts: [Int], cause: Int, years: [Figures]) -> Bool {
+  amounts.size == years.size
+    and every at, year in years { amounts[at] <= units(year, :span(cause)) }
+}
+
+pub proof fn spans_bound_the_total(cause: Int, total: Figures, years: [Figures]) {
+  require is_sum_of(total, years), 0 <= cause < total.spans.size
+
+  claim every amounts: [Int] {
+    if are_within_spans(amounts, cause, years) {
+      in_total(amounts, total, years) <= total.spans[cause].value()
+    }
+  }
+
+  prove units(total, :span(cause)) == sum_over(denominator_of(total), years, :span(cause))
+}
+
 fn Figures.plus(self, other: Figures) -> Figures {
   require @amounts.size == other.amounts.size
 

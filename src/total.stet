@@ -1,7 +1,7 @@
 // The total of the years that both sets cover, made from what was already found for each.
 import ./cause { is_unchanged }
 import ./explanation { Explanation, is_wide }
-import ./figures { Figures, is_sum_of }
+import ./figures { Figures, are_within_spans, in_total, is_sum_of }
 
 pub data CauseInYear { name: Text, is_revised: Bool, is_starred: Bool }
 
@@ -61,6 +61,21 @@ pub fn Total.of(summaries: [Summary], flag_above: Size) -> Total {
     cause.has_wide_span
       == (100 * result.figures.spans[at].value()
         > flag_above * result.figures.amounts[at].value().abs())
+  }
+
+  // No total that depends heavily on the order is passed off as steady. Take any two orders, and
+  // let `gaps` have how much more a cause adds in the one than in the other, in each year.
+  spec years = summaries.map(each => each.figures)
+  claim every at, cause in result.causes {
+    every gaps: [Int] {
+      if are_within_spans(gaps, at, years)
+          and 100 * in_total(gaps, result.figures, years)
+            > flag_above * result.figures.amounts[at].value().abs() {
+        cause.is_starred()
+      }
+    }
+  } by {
+    figures.spans_bound_the_total(at, result.figures, years)
   }
 
   sum = Figures.sum(summaries.map(each => each.figures))

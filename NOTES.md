@@ -1,7 +1,8 @@
 # Notes
 
 ## Open questions
-None.
+- Should waiting for the report's reader count toward a year's five seconds? The ticket says "for
+  whatever reason", but a run that's paused in a pager isn't "slow to work out". So for now it doesn't.
 
 ## Rules that must always hold
 1. The contributions add exactly to the change in the forecast, and the printed column adds up too.

@@ -210,8 +210,8 @@ it from the forecast. Writing a warning for each on that list, in order of name,
 - Before it's rounded, each figure is the exact sum of that figure over the years, and the
   contributions add exactly to the change.
 - Each cause has one row, with its own figure. It's "unchanged" just if it is in every year, and gets
-  a star and a note just if it's starred in some year, or if the exact sum of each year's highest effect
-  minus its lowest is more than `--flag-above` allows. Which note it gets is only tested.
+  a star and a note just if it's starred in some year, or if the exact sum of each year's highest
+  effect minus its lowest is more than `--flag-above` allows. Which note it gets is only tested.
 - If any two orders give a cause totals that are further apart than `--flag-above` allows, it's
   starred. That takes Python's word for each year's lowest and highest effects.
 - All of those are proved for the years that the total is given. It's only tested that it's given the
@@ -236,7 +236,8 @@ it from the forecast. Writing a warning for each on that list, in order of name,
 - That the whole output stays the same when the causes are reordered.
 - That `--total` changes nothing that's printed for any year. Whole `--exact` totals, withheld ones
   too, are also compared with the plain version.
-- That a thousands separator and a line of dashes are refused, and that other commas and dashes aren't.
+- That a thousands separator and a line of dashes are refused, and that other commas and dashes
+  aren't.
 - That a slow year gets its warning on time and just once, and that no warning changes the report or
   the exit code.
 - Reading the files, and the loop that goes through the years, hands each its sets and formulas, and

@@ -94,6 +94,8 @@ fn with_all_they_mention(names: [Text], formulas: [Formula]) -> Set<Text> {
 
     named = by_name.get(name) else continue  // An assumption mentions nothing.
     mentions = named.flat_map(each => each.mentions())
+
+    // Those are all that a formula of this name mentions, and any closed set has them.
     prove every each in formulas {
       if each.name == name {
         named.has(each) and every mention in each.mentions() { mentions.has(mention) }
@@ -107,6 +109,7 @@ fn with_all_they_mention(names: [Text], formulas: [Formula]) -> Set<Text> {
       }
     }
 
+    // Nothing else is added, and whatever is new waits its turn.
     spec found_before = found
     spec waiting_before = waiting
     for at, each in mentions {

@@ -3,104 +3,111 @@ import big { Integer }
 import random
 import sim
 import tasks
-import server/scenarios { CommandResult, read_file, run_command, start_command, write_file }
+import server/scenarios { CommandResult, run_command, start_command }
 import ./budgets { Budget, Definition, Input }
 import ./mixtures { Averages, Mixtures, Undefined }
 import ./plain_report
 import ./written_out
 
-fn with_files(scene: fn()) {
-  files = [
-    (
-      "model",
-      "cause Funding: funds\ncause Places: open, closed\nforecast = funds / (open - closed)\n",
-    ),
-    ("old", "assumption,2027\nfunds,100\nopen,5\nclosed,1\n"),
-    ("new", "assumption,2027\nfunds,120\nopen,4\nclosed,1\n"),
-  ]
+// The command's three files.
+data Files { model: Text, old_set: Text, new_set: Text }
 
-  scenarios.run(main, autostart: false, files: files.map(x => (x.0, x.1.bytes)), scene)
+const file_names = "m.model old.csv new.csv"
+
+// Runs `scene` on a new machine that has just these files.
+fn Files.on_machine(self, scene: fn()) {
+  files = [("m.model", @model.bytes), ("old.csv", @old_set.bytes), ("new.csv", @new_set.bytes)]
+  scenarios.run(main, autostart: false, files: files, scene)
+}
+
+fn Files.run(self, options: Str = "") -> CommandResult {
+  var run = CommandResult {}
+  @on_machine(() => { run = run_command("{file_names} {options}") })
+  run
+}
+
+fn Files.of(budget: Budget) -> Files {
+  Files { model: budget.model_file(), old_set: budget.old_file(), new_set: budget.new_file() }
+}
+
+// In its one year, 2027, the forecast rises from 25 to 40.
+const funds_per_place = Files {
+  model: "cause Funding: funds\ncause Places: open, closed\nforecast = funds / (open - closed)\n",
+  old_set: "assumption,2027\nfunds,100\nopen,5\nclosed,1\n",
+  new_set: "assumption,2027\nfunds,120\nopen,4\nclosed,1\n",
+}
+
+// A report's lines as the plain version writes them, with one space between words.
+fn unpadded_lines(report: Str) -> List<Text> {
+  report.lines().map(line => line.words().list().join(" "))
 }
 
 test "a year is explained" with scenarios {
-  with_files(() => {
-    stdout = """
-      2027: the forecast rose by 15.0
-        Old forecast  25.0
-          Places      +9.2  open: 5 to 4
-          Funding     +5.8  funds: 100 to 120
-        New forecast  40.0
+  stdout = """
+    2027: the forecast rose by 15.0
+      Old forecast  25.0
+        Places      +9.2  open: 5 to 4
+        Funding     +5.8  funds: 100 to 120
+      New forecast  40.0
 
-      """
+    """
 
-    expect run_command("model old new --decimals 1") == CommandResult { stdout }
-  })
+  expect funds_per_place.run("--decimals 1") == CommandResult { stdout }
 }
 
 test "--exact prints fractions" with scenarios {
-  with_files(() => {
-    stdout = """
-      2027: the forecast rose by 15
-        Old forecast     25
-          Places      +55/6  open: 5 to 4
-          Funding     +35/6  funds: 100 to 120
-        New forecast     40
+  stdout = """
+    2027: the forecast rose by 15
+      Old forecast     25
+        Places      +55/6  open: 5 to 4
+        Funding     +35/6  funds: 100 to 120
+      New forecast     40
 
-      """
+    """
 
-    expect run_command("model old new --exact") == CommandResult { stdout }
-  })
+  expect funds_per_place.run("--exact") == CommandResult { stdout }
 }
 
 test "the threshold for a flag can be moved" with scenarios {
-  with_files(() => {
-    // Funding's effect is 5 or 20/3, which is a span of 2/7 of their average.
-    expect run_command("model old new --flag-above 28").stdout.contains("* Funding depends heavily")
-    expect not run_command("model old new --flag-above 29").stdout.contains("*")
-  })
+  // Funding's effect is 5 or 20/3, which is a span of 2/7 of their average.
+  expect funds_per_place.run("--flag-above 28").stdout.contains("* Funding depends heavily")
+  expect not funds_per_place.run("--flag-above 29").stdout.contains("*")
 }
 
 test "only the year with an undefined mixture is withheld" with scenarios {
-  with_files(() => {
-    write_file(
-      "model",
-      "cause Opening: open\ncause Closing: closed\nforecast = 6 / (open - closed)",
-    )
-    write_file("old", "assumption,2028,2027,2026\nopen,3,3,3\nclosed,1,1,1\n")
-    write_file("new", "assumption,2027,2028,2029\nopen,5,4,1\nclosed,3,1,1\n")
-    stdout = """
-      2026: not compared, because only the old assumptions cover it
+  model = "cause Opening: open\ncause Closing: closed\nforecast = 6 / (open - closed)"
+  old_set = "assumption,2028,2027,2026\nopen,3,3,3\nclosed,1,1,1\n"
+  new_set = "assumption,2027,2028,2029\nopen,5,4,1\nclosed,3,1,1\n"
+  stdout = """
+    2026: not compared, because only the old assumptions cover it
 
-      2027: withheld, because forecast divides by zero in this mixture
-        Closing  new  closed = 3
-        Opening  old  open = 3
+    2027: withheld, because forecast divides by zero in this mixture
+      Closing  new  closed = 3
+      Opening  old  open = 3
 
-      2028: the forecast fell by 1.00
-        Old forecast   3.00
-          Opening     -1.00  open: 3 to 4
-          Closing      0.00  unchanged
-        New forecast   2.00
+    2028: the forecast fell by 1.00
+      Old forecast   3.00
+        Opening     -1.00  open: 3 to 4
+        Closing      0.00  unchanged
+      New forecast   2.00
 
-      2029: not compared, because only the new assumptions cover it
+    2029: not compared, because only the new assumptions cover it
 
-      """
+    """
 
-    expect run_command("model old new") == CommandResult { exit_code: 1, stdout }
-  })
+  expect Files { model, old_set, new_set }.run() == CommandResult { exit_code: 1, stdout }
 }
 
 test "many revised causes get a warning, and are still tried" with scenarios {
-  with_files(() => {
-    numbers = List.filled_by(40, at => at)
-    causes = numbers.map(n => "cause C{n}: x{n}\n").join("")
-    write_file("model", causes + "forecast = 1 / ({numbers.map(n => "x{n}").join(" + ")})")
-    write_file("old", "assumption,2027\n" + numbers.map(n => "x{n},0\n").join(""))
-    write_file("new", "assumption,2027\n" + numbers.map(n => "x{n},1\n").join(""))
-    run = run_command("model old new")
-    expect run.exit_code == 1 and run.stdout.starts_with("2027: withheld")
-    expect run.stderr
-      == "forecast-moved: 2027 has 40 revised causes, so its 2^40 mixtures may take a long time\n"
-  })
+  numbers = List.filled_by(40, at => at)
+  causes = numbers.map(n => "cause C{n}: x{n}\n").join("")
+  model = causes + "forecast = 1 / ({numbers.map(n => "x{n}").join(" + ")})"
+  old_set = "assumption,2027\n" + numbers.map(n => "x{n},0\n").join("")
+  new_set = "assumption,2027\n" + numbers.map(n => "x{n},1\n").join("")
+  run = Files { model, old_set, new_set }.run()
+  expect run.exit_code == 1 and run.stdout.starts_with("2027: withheld")
+  expect run.stderr
+    == "forecast-moved: 2027 has 40 revised causes, so its 2^40 mixtures may take a long time\n"
 }
 
 fn refusal(message: Str) -> CommandResult {
@@ -108,25 +115,19 @@ fn refusal(message: Str) -> CommandResult {
 }
 
 test "bad input is refused before anything is printed" with scenarios {
-  with_files(() => {
-    expect run_command("model old x") == refusal("x: no such file or folder")
-    write_file("x", "\nforecast = 1 +")
-    expect run_command("x old new") == refusal("x:2:15: expected a number, a name or (")
-    write_file("x", "assumption,2027\nfunds,1\nrent,1")
-    expect run_command("model x new") == refusal("x:3: \"rent\" isn't in any cause")
-    write_file("x", "assumption,2027\nfunds,1\nopen,1")
-    expect run_command("model old x") == refusal("x: there's no row for closed")
-    write_file("x", "assumption,2030\nfunds,1\nopen,1\nclosed,0")
-    expect run_command("model old x") == refusal("old and x have no year in common")
-    expect run_command("model old new --decimals -1").exit_code == 2
+  funds_per_place.on_machine(() => {
+    expect run_command("m.model old.csv x") == refusal("x: no such file or folder")
   })
-}
 
-fn run_on(model: Str, old_set: Str, new_set: Str, options: Str = "") -> CommandResult {
-  write_file("model", model)
-  write_file("old", old_set)
-  write_file("new", new_set)
-  run_command("model old new {options}")
+  expect Files { ..funds_per_place, model: "\nforecast = 1 +" }.run()
+    == refusal("m.model:2:15: expected a number, a name or (")
+  expect Files { ..funds_per_place, old_set: "assumption,2027\nfunds,1\nrent,1" }.run()
+    == refusal("old.csv:3: \"rent\" isn't in any cause")
+  expect Files { ..funds_per_place, new_set: "assumption,2027\nfunds,1\nopen,1" }.run()
+    == refusal("new.csv: there's no row for closed")
+  expect Files { ..funds_per_place, new_set: "assumption,2030\nfunds,1\nopen,1\nclosed,0" }.run()
+    == refusal("old.csv and new.csv have no year in common")
+  expect funds_per_place.run("--decimals -1").exit_code == 2
 }
 
 test "a revision compounds into later years" with scenarios {
@@ -163,9 +164,7 @@ test "a revision compounds into later years" with scenarios {
 
     """
 
-  with_files(() => {
-    expect run_on(model, old_set, new_set) == CommandResult { stdout }
-  })
+  expect Files { model, old_set, new_set }.run() == CommandResult { stdout }
 }
 
 test "several causes feed one balance" with scenarios {
@@ -210,9 +209,7 @@ test "several causes feed one balance" with scenarios {
 
     """
 
-  with_files(() => {
-    expect run_on(model, old_set, new_set, "--exact") == CommandResult { stdout }
-  })
+  expect Files { model, old_set, new_set }.run("--exact") == CommandResult { stdout }
 }
 
 test "previous can be a name, and FIRST is worked out only in the first year" with scenarios {
@@ -246,9 +243,7 @@ test "previous can be a name, and FIRST is worked out only in the first year" wi
 
     """
 
-  with_files(() => {
-    expect run_on(model, old_set, new_set, "--decimals 0") == CommandResult { stdout }
-  })
+  expect Files { model, old_set, new_set }.run("--decimals 0") == CommandResult { stdout }
 }
 
 test "an undefined value withholds each year that reads it" with scenarios {
@@ -278,9 +273,7 @@ test "an undefined value withholds each year that reads it" with scenarios {
 
     """
 
-  with_files(() => {
-    expect run_on(model, old_set, new_set) == CommandResult { exit_code: 1, stdout }
-  })
+  expect Files { model, old_set, new_set }.run() == CommandResult { exit_code: 1, stdout }
 }
 
 test "a year that never reads an undefined value is explained" with scenarios {
@@ -310,62 +303,57 @@ test "a year that never reads an undefined value is explained" with scenarios {
 
     """
 
-  with_files(() => {
-    expect run_on(model, old_set, new_set) == CommandResult { exit_code: 1, stdout }
-  })
+  expect Files { model, old_set, new_set }.run() == CommandResult { exit_code: 1, stdout }
 }
 
 test "a model that looks back at an unknown name is refused" with scenarios {
   model = "cause Policy: deficit\ndebt = previous(balance, 0) + deficit\nforecast = debt\n"
-  with_files(() => {
-    expect run_on(model, "assumption,2027\ndeficit,1\n", "assumption,2027\ndeficit,2\n")
-      == refusal("model:2:17: previous needs the name of an assumption or a formula, not balance")
-  })
+  old_set = "assumption,2027\ndeficit,1\n"
+  new_set = "assumption,2027\ndeficit,2\n"
+  expect Files { model, old_set, new_set }.run()
+    == refusal("m.model:2:17: previous needs the name of an assumption or a formula, not balance")
 }
 
 // Both sets have one assumption, which is 1 in each of their years.
-fn run_with_years(formula: Str, old_years: Str, new_years: Str) -> CommandResult {
-  write_file("model", "cause A: a\nforecast = {formula}")
-  for (file, years) in [("old", old_years), ("new", new_years)] {
-    write_file(file, "assumption,{years}\na{",1".repeat(years.split(',').count())}")
+fn over_years(formula: Str, old_years: Str, new_years: Str) -> Files {
+  Files {
+    model: "cause A: a\nforecast = {formula}",
+    old_set: set_of_ones(old_years),
+    new_set: set_of_ones(new_years),
   }
+}
 
-  run_command("model old new")
+fn set_of_ones(years: Str) -> Text {
+  "assumption,{years}\na{",1".repeat(years.split(',').count())}"
 }
 
 test "to look back, both sets have to begin in the same year and skip none" with scenarios {
   rule = "the model uses previous, so both sets have to begin in the same year and skip none"
   (old_years, new_years, gaps) = each(
-    ("2026,2027,2028", "2027,2028,2029", "new lacks 2026"),
-    ("2028", "2028,2027,2026", "old lacks 2026"),
-    ("2027,2029", "2027,2028,2029", "old lacks 2028"),
-    ("2027", "2033,2030,2028,2027", "new lacks 2029"),  // That's past the end of the old set.
-    ("2027,2028,2030", "2028,2030", "old lacks 2029 and new lacks 2027"),
-    ("0,9223372036854775807", "0", "old lacks 1"),
+    ("2026,2027,2028", "2027,2028,2029", "new.csv lacks 2026"),
+    ("2028", "2028,2027,2026", "old.csv lacks 2026"),
+    ("2027,2029", "2027,2028,2029", "old.csv lacks 2028"),
+    ("2027", "2033,2030,2028,2027", "new.csv lacks 2029"),  // That's past the end of the old set.
+    ("2027,2028,2030", "2028,2030", "old.csv lacks 2029 and new.csv lacks 2027"),
+    ("0,9223372036854775807", "0", "old.csv lacks 1"),
   )
 
-  with_files(() => {
-    for formula in ["previous(a, 0)", "if(1 < 2, a, previous(forecast, 0))"] {
-      expect run_with_years(formula, old_years, new_years) == refusal("{gaps}: {rule}")
-    }
+  for formula in ["previous(a, 0)", "if(1 < 2, a, previous(forecast, 0))"] {
+    expect over_years(formula, old_years, new_years).run() == refusal("{gaps}: {rule}")
+  }
 
-    expect run_with_years("a", old_years, new_years).exit_code == 0
-  })
+  expect over_years("a", old_years, new_years).run().exit_code == 0
 }
 
 test "sets that share no year are told which one they need in order to look back" with scenarios {
-  with_files(() => {
-    run = run_with_years("previous(a, 0)", "2020,2021", "2030")
-    expect run.exit_code == 2 and run.stderr.starts_with("forecast-moved: new lacks 2020: ")
-  })
+  run = over_years("previous(a, 0)", "2020,2021", "2030").run()
+  expect run.exit_code == 2 and run.stderr.starts_with("forecast-moved: new.csv lacks 2020: ")
 }
 
 test "a model that looks back takes columns in any order, and a longer set" with scenarios {
-  with_files(() => {
-    run = run_with_years("previous(a, 0)", "2029,2027,2030,2028", "2028,2027")
-    expect run.exit_code == 0 and run.stdout.count("didn't move") == 2
-    expect run.stdout.count("not compared") == 2
-  })
+  run = over_years("previous(a, 0)", "2029,2027,2030,2028", "2028,2027").run()
+  expect run.exit_code == 0 and run.stdout.count("didn't move") == 2
+  expect run.stdout.count("not compared") == 2
 }
 
 // Everything that Unicode counts as the end of a line. Editors differ on all but the first two.
@@ -380,6 +368,18 @@ const line_ends: List<Text> = [
   "\u{2029}",
 ]
 
+// A copy of the text for each of its lines, in which just that line has this end.
+fn with_one_line_end(text: Str, line_end: Str) -> List<Text> {
+  List.filled_by(text.lines().size, changed => {
+    var edited = ""
+    for at, line in text.lines() {
+      edited.add("{line}{if at == changed { line_end } else { "\n" }}")
+    }
+
+    edited
+  })
+}
+
 test "however a line of a file ends, the report is the same or the file is refused" with scenarios {
   model = """
     # Places
@@ -393,46 +393,34 @@ test "however a line of a file ends, the report is the same or the file is refus
 
     """
 
-  with_files(() => {
-    write_file("model", model)
-    expected = run_command("model old new")
-    expect expected.exit_code == 0
-    for file in ["model", "old", "new"] {
-      text = read_file(file) else panic("it was written")
-      for changed in 0..text.lines().size {
-        for kind, line_end in line_ends {
-          var edited = ""
-          for at, line in text.lines() {
-            edited.add("{line}{if at == changed { line_end } else { "\n" }}")
-          }
-
-          write_file(file, edited)
-          run = run_command("model old new")
-          expect run == expected or (kind >= 2 and run.exit_code == 2 and run.stdout == "")
-        }
-      }
-
-      write_file(file, text)
+  files = Files { ..funds_per_place, model }
+  expected = files.run()
+  expect expected.exit_code == 0
+  for kind, line_end in line_ends {
+    edits = with_one_line_end(files.model, line_end).map(text => Files { ..files, model: text })
+      + with_one_line_end(files.old_set, line_end).map(text => Files { ..files, old_set: text })
+      + with_one_line_end(files.new_set, line_end).map(text => Files { ..files, new_set: text })
+    for edited in edits {
+      run = edited.run()
+      expect run == expected or (kind >= 2 and run.exit_code == 2 and run.stdout == "")
     }
-  })
+  }
 }
 
 test "the report stops at a year that has no sound answer from Python" with scenarios {
-  with_files(() => {
-    one = Integer.from_int(1)
-    empty = Averages { denominator: one, old_forecast: one, new_forecast: one, by_cause: Map() }
-    Mixtures.average.answer_next(:ok(:averaged(empty)))
-    expect run_command("model old new") == CommandResult {
-      exit_code: 3,
-      stderr: "forecast-moved: stopped at 2027: Python's figures don't add up, which is a bug\n",
-    }
+  one = Integer.from_int(1)
+  empty = Averages { denominator: one, old_forecast: one, new_forecast: one, by_cause: Map() }
+  Mixtures.average.answer_next(:ok(:averaged(empty)))
+  expect funds_per_place.run() == CommandResult {
+    exit_code: 3,
+    stderr: "forecast-moved: stopped at 2027: Python's figures don't add up, which is a bug\n",
+  }
 
-    Mixtures.average.answer_next(:malformed)
-    expect run_command("model old new") == CommandResult {
-      exit_code: 3,
-      stderr: "forecast-moved: stopped at 2027: Python didn't answer\n",
-    }
-  })
+  Mixtures.average.answer_next(:malformed)
+  expect funds_per_place.run() == CommandResult {
+    exit_code: 3,
+    stderr: "forecast-moved: stopped at 2027: Python didn't answer\n",
+  }
 }
 
 // Withholds each year before `fatal_year`. Then it panics, as a call to Python does if Python
@@ -463,13 +451,10 @@ test "whichever year Python dies in, the report stops there and says so" with sc
   years = [2027, 2028, 2029]
   finished = each(0..years.size)
   with Mixtures = DyingPython { fatal_year: years[finished] } {
-    with_files(() => {
-      write_file("model", "cause A: a\nforecast = 1 / a")
-      for file in ["old", "new"] { write_file(file, "assumption,2027,2028,2029\na,0,0,0") }
-      run = run_command("model old new")
-      expect run.exit_code == 3 and run.stdout.count("withheld") == finished
-      expect run.stderr.contains("forecast-moved: stopped at {years[finished]}: ")
-    })
+    zeros = "assumption,2027,2028,2029\na,0,0,0"
+    run = Files { model: "cause A: a\nforecast = 1 / a", old_set: zeros, new_set: zeros }.run()
+    expect run.exit_code == 3 and run.stdout.count("withheld") == finished
+    expect run.stderr.contains("forecast-moved: stopped at {years[finished]}: ")
   }
 }
 
@@ -507,13 +492,13 @@ test "the first year to take five seconds gets the only warning, and nothing els
 ) with scenarios {
   budget = budgets.draw(seed, may_look_back: true)
   var expected = CommandResult {}
-  with_files(() => { expected = run_budget(budget, "--total") })
+  expected = Files.of(budget).run("--total")
   if paces.find_where(pace => pace.delay >= 5s) is some(at) {
     expected.stderr.add(slow_warning(2027 + at))
   }
 
   with Mixtures = SlowPython { delays: paces.map(pace => pace.delay) } {
-    with_files(() => { expect run_budget(budget, "--total") == expected })
+    expect Files.of(budget).run("--total") == expected
   }
 }
 
@@ -521,8 +506,8 @@ test "a slow year is warned about at five seconds, while it's still being worked
     with scenarios {
   sim.set_max_delay(0ms)
   with Mixtures = SlowPython { delays: [1h] } {
-    with_files(() => {
-      process = start_command("model old new")
+    funds_per_place.on_machine(() => {
+      process = start_command(file_names)
       expect process.wait_for_exit(4900ms) is none and process.stderr() == ""
       expect process.wait_for_exit(200ms) is none and process.stderr() == slow_warning(2027)
       expect process.wait_for_exit(2h) == 0 and process.stderr() == slow_warning(2027)
@@ -532,8 +517,8 @@ test "a slow year is warned about at five seconds, while it's still being worked
 }
 
 test "a reader that goes away ends the tool with 141" with scenarios {
-  with_files(() => {
-    process = start_command("model old new")
+  funds_per_place.on_machine(() => {
+    process = start_command(file_names)
     process.close_output()
     expect process.wait_for_exit(1m) == 141
   })
@@ -542,32 +527,26 @@ test "a reader that goes away ends the tool with 141" with scenarios {
 // Values this small often tie, stay the same, or make a divisor zero.
 type Small = Int where -2 <= it <= 3
 
-fn write_set(file: Str, names: [Str], values: [Small]) {
-  rows = List.filled_by(names.size, at => "{names[at]},{values[at]}\n")
-  write_file(file, "assumption,2027\n" + rows.join(""))
+fn set_of_four(values: [Small; 4]) -> Text {
+  [a, b, c, d] = values
+  "assumption,2027\na,{a}\nb,{b}\nc,{c}\nd,{d}\n"
 }
 
 // Runs the command with the causes in this order.
 fn run_in_order(order: [Int], old_values: [Small; 4], new_values: [Small; 4]) -> CommandResult {
   causes = ["cause X: a\n", "cause Y: b, c\n", "cause Z: d\n"]
-  write_file(
-    "model",
-    order.map(at => causes[at]).join("") + "forecast = a * d / 3 + 7 / (a + b + c * d + 4)",
-  )
-  write_set("old", ["a", "b", "c", "d"], old_values)
-  write_set("new", ["a", "b", "c", "d"], new_values)
-  run_command("model old new --decimals 0")
+  model = order.map(at => causes[at]).join("") + "forecast = a * d / 3 + 7 / (a + b + c * d + 4)"
+  files = Files { model, old_set: set_of_four(old_values), new_set: set_of_four(new_values) }
+  files.run("--decimals 0")
 }
 
 test "reordering the causes changes nothing" (old_values: [Small; 4], new_values: [Small; 4])
     with scenarios {
-  with_files(() => {
-    first = run_in_order([0, 1, 2], old_values, new_values)
-    expect first.exit_code <= 1
-    for order in [[0, 2, 1], [1, 0, 2], [1, 2, 0], [2, 0, 1], [2, 1, 0]] {
-      expect run_in_order(order, old_values, new_values) == first
-    }
-  })
+  first = run_in_order([0, 1, 2], old_values, new_values)
+  expect first.exit_code <= 1
+  for order in [[0, 2, 1], [1, 0, 2], [1, 2, 0], [2, 0, 1], [2, 1, 0]] {
+    expect run_in_order(order, old_values, new_values) == first
+  }
 }
 
 test "a year is withheld if any mixture is undefined, and otherwise its printed column adds up" (
@@ -576,51 +555,43 @@ test "a year is withheld if any mixture is undefined, and otherwise its printed 
 ) with scenarios {
   sets = [old_values, new_values]
   is_undefined = sets.any(x => sets.any(y => sets.any(z => x[0] + y[1] + y[2] * z[3] + 4 == 0)))
-  with_files(() => {
-    run = run_in_order([0, 1, 2], old_values, new_values)
-    expect run.exit_code == if is_undefined { 1 } else { 0 }
-    if is_undefined { return }
+  run = run_in_order([0, 1, 2], old_values, new_values)
+  expect run.exit_code == if is_undefined { 1 } else { 0 }
+  if is_undefined { return }
 
-    var total = 0
-    for line in run.stdout.lines()[1..] {
-      if line.starts_with("     ") { continue }  // It only lists another revised assumption.
-      figure = line.words().filter_map(word => word.to_int()).first() else panic("it has no figure")
-      if line.starts_with("  New forecast") {
-        expect figure == total
-        return
-      }
-
-      total += figure
+  var total = 0
+  for line in run.stdout.lines()[1..] {
+    if line.starts_with("     ") { continue }  // It only lists another revised assumption.
+    figure = line.words().filter_map(word => word.to_int()).first() else panic("it has no figure")
+    if line.starts_with("  New forecast") {
+      expect figure == total
+      return
     }
 
-    panic("there's no new forecast")
-  })
-}
+    total += figure
+  }
 
-fn run_budget(budget: Budget, options: Str) -> CommandResult {
-  run_on(budget.model_file(), budget.old_file(), budget.new_file(), options)
+  panic("there's no new forecast")
 }
 
 test "reordering the causes of any budget changes nothing" (seed: u64, may_look_back: Bool)
     with scenarios {
-  with_files(() => {
-    var budget = budgets.draw(seed, may_look_back), rng = random.new(seed)
-    options = each("--decimals 1", "--decimals 1 --total")
-    first = run_budget(budget, options)
-    expect first.exit_code <= 1
-    for _ in 0..3 {
-      rng.shuffle(edit budget.causes)
-      expect run_budget(budget, options) == first
-    }
-  })
+  var budget = budgets.draw(seed, may_look_back), rng = random.new(seed)
+  options = each("--decimals 1", "--decimals 1 --total")
+  first = Files.of(budget).run(options)
+  expect first.exit_code <= 1
+  for _ in 0..3 {
+    rng.shuffle(edit budget.causes)
+    expect Files.of(budget).run(options) == first
+  }
 }
 
 // Returns the report's lines, without their padding.
 fn compare_with_plain_version(seed: u64, may_look_back: Bool, flag_above: u8) -> List<Text> {
   budget = budgets.draw(seed, may_look_back)
   expected = plain_report.lines(budget, flag_above)
-  run = run_budget(budget, "--exact --flag-above {flag_above}")
-  expect run.stdout.lines().map(line => line.words().list().join(" ")) == expected
+  run = Files.of(budget).run("--exact --flag-above {flag_above}")
+  expect unpadded_lines(run.stdout) == expected
   expect run.exit_code == if expected.any(line => line.contains("withheld")) { 1 } else { 0 }
   expect run.stderr == plain_report.warnings(budget)
   expected
@@ -631,85 +602,76 @@ test "a budget's report agrees with applying its causes in every order" (
   may_look_back: Bool,
   flag_above: u8,
 ) with scenarios {
-  with_files(() => {
-    _ = compare_with_plain_version(seed, may_look_back, flag_above)
-  })
+  _ = compare_with_plain_version(seed, may_look_back, flag_above)
 }
 
 test "200 budgets agree with the plain version, and between them have every kind of line"
     with scenarios {
-  with_files(() => {
-    var lines = List<Text>()
-    for seed in 0..200 {
-      lines.append(compare_with_plain_version(u64(seed), may_look_back: false, flag_above: 50))
-    }
+  var lines = List<Text>()
+  for seed in 0..200 {
+    lines.append(compare_with_plain_version(u64(seed), may_look_back: false, flag_above: 50))
+  }
 
-    for words in [
-      "rose by", "fell by", "didn't move", "0 unchanged", "if applied first", "if applied after",
-      " and ", "because base", "because rate", "because forecast", "divides by zero", "isn't whole",
-      " new x", " old x",
-    ] {
-      expect lines.any(line => line.contains(words))
-    }
-  })
+  for words in [
+    "rose by", "fell by", "didn't move", "0 unchanged", "if applied first", "if applied after",
+    " and ", "because base", "because rate", "because forecast", "divides by zero", "isn't whole",
+    " new x", " old x",
+  ] {
+    expect lines.any(line => line.contains(words))
+  }
 }
 
 test "200 budgets that look back agree too, and have every kind of line that looking back adds"
     with scenarios {
-  with_files(() => {
-    var lines = List<Text>()
-    for seed in 0..200 {
-      lines.append(compare_with_plain_version(u64(seed), may_look_back: true, flag_above: 50))
-    }
+  var lines = List<Text>()
+  for seed in 0..200 {
+    lines.append(compare_with_plain_version(u64(seed), may_look_back: true, flag_above: 50))
+  }
 
-    for words in [
-      "revised earlier, in 2028",
-      "revised earlier, in 2027, 2028",
-      "zero in 2027",
-      "zero in 2028",
-      "whole in 2027",
-    ] {
-      expect lines.any(line => line.contains(words))
-    }
+  for words in [
+    "revised earlier, in 2028",
+    "revised earlier, in 2027, 2028",
+    "zero in 2027",
+    "zero in 2028",
+    "whole in 2027",
+  ] {
+    expect lines.any(line => line.contains(words))
+  }
 
-    expect lines.any(line => line.contains(" 0 x") and line.contains("revised earlier"))
-  })
+  expect lines.any(line => line.contains(" 0 x") and line.contains("revised earlier"))
 }
 
 test "an unchanged assumption counts for no more than a constant, whichever cause it's in" (
   seed: u64,
   may_look_back: Bool,
 ) with scenarios {
-  with_files(() => {
-    // Each formula is multiplied by k, which stays at 3/2.
-    var budget = budgets.draw(seed, may_look_back)
-    for edit formula in budget.formulas {
-      formula.expression = :infix(:name("k"), "*", formula.expression)
+  // Each formula is multiplied by k, which stays at 3/2.
+  var budget = budgets.draw(seed, may_look_back)
+  for edit formula in budget.formulas {
+    formula.expression = :infix(:name("k"), "*", formula.expression)
+  }
+
+  constant = Definition { name: "k", expression: :number("1.5") }
+  expected = Files.of(Budget { ..budget, formulas: [constant] + budget.formulas }).run("--exact")
+  expect expected.exit_code <= 1
+  for cause in budget.causes {
+    input = Input {
+      name: "k",
+      cause,
+      old_values: ["1.5", "3/2", "1.5"],
+      new_values: ["1.50", "150%", "1.5"],
     }
 
-    constant = Definition { name: "k", expression: :number("1.5") }
-    expected = run_budget(Budget { ..budget, formulas: [constant] + budget.formulas }, "--exact")
-    expect expected.exit_code <= 1
-    for cause in budget.causes {
-      input = Input {
-        name: "k",
-        cause,
-        old_values: ["1.5", "3/2", "1.5"],
-        new_values: ["1.50", "150%", "1.5"],
-      }
+    run = Files.of(Budget { ..budget, inputs: budget.inputs + [input] }).run("--exact")
+    expect run.exit_code == expected.exit_code
 
-      run = run_budget(Budget { ..budget, inputs: budget.inputs + [input] }, "--exact")
-      expect run.exit_code == expected.exit_code
-
-      // Only a withheld year's mixture mentions it.
-      expect run.stdout.lines().filter(line => not line.contains(" k = "))
-        == expected.stdout.lines()
-    }
-  })
+    // Only a withheld year's mixture mentions it.
+    expect run.stdout.lines().filter(line => not line.contains(" k = ")) == expected.stdout.lines()
+  }
 }
 
 fn report_by_year(budget: Budget) -> List<Text> {
-  run = run_budget(budget, "--exact")
+  run = Files.of(budget).run("--exact")
   expect run.exit_code <= 1
   run.stdout.split_text("\n\n").map(block => block.trim() + "\n")
 }
@@ -725,36 +687,32 @@ fn without_reasons(report: Str) -> List<Text> {
 
 test "a year's figures are those that come of writing the earlier years out in full" (seed: u64)
     with scenarios {
-  with_files(() => {
-    budget = budgets.draw(seed, may_look_back: true)
-    reports = report_by_year(budget)
-    for at, report in reports {
-      in_full = report_by_year(written_out.up_to(at, budget))[at]
+  budget = budgets.draw(seed, may_look_back: true)
+  reports = report_by_year(budget)
+  for at, report in reports {
+    in_full = report_by_year(written_out.up_to(at, budget))[at]
 
-      // Written out, an earlier year's formulas are this year's own, even if nothing reads them.
-      if reports[..=at].any(each => each.contains("withheld")) {
-        expect in_full.contains("withheld")
-      } else {
-        expect without_reasons(report) == without_reasons(in_full)
-      }
+    // Written out, an earlier year's formulas are this year's own, even if nothing reads them.
+    if reports[..=at].any(each => each.contains("withheld")) {
+      expect in_full.contains("withheld")
+    } else {
+      expect without_reasons(report) == without_reasons(in_full)
     }
-  })
+  }
 }
 
 test "revising a later year never changes an earlier year's explanation" (seed: u64)
     with scenarios {
-  with_files(() => {
-    var budget = budgets.draw(seed, may_look_back: true), rng = random.new(seed)
-    before = report_by_year(budget)
-    for at in reverse 1..budgets.years.size {
-      for edit input in budget.inputs {
-        input.old_values[at] = "{rng.between(-1, 2)}"
-        input.new_values[at] = "{rng.between(-1, 2)}"
-      }
-
-      expect report_by_year(budget)[..at] == before[..at]
+  var budget = budgets.draw(seed, may_look_back: true), rng = random.new(seed)
+  before = report_by_year(budget)
+  for at in reverse 1..budgets.years.size {
+    for edit input in budget.inputs {
+      input.old_values[at] = "{rng.between(-1, 2)}"
+      input.new_values[at] = "{rng.between(-1, 2)}"
     }
-  })
+
+    expect report_by_year(budget)[..at] == before[..at]
+  }
 }
 
 const product_model = """
@@ -798,9 +756,7 @@ test "a total follows the years" with scenarios {
 
     """
 
-  with_files(() => {
-    expect run_on(product_model, old_set, new_set, "--total") == CommandResult { stdout }
-  })
+  expect Files { model: product_model, old_set, new_set }.run("--total") == CommandResult { stdout }
 }
 
 test "a total's notes list the years in which each cause is starred" with scenarios {
@@ -848,9 +804,7 @@ test "a total's notes list the years in which each cause is starred" with scenar
 
     """
 
-  with_files(() => {
-    expect run_on(product_model, old_set, new_set, "--total") == CommandResult { stdout }
-  })
+  expect Files { model: product_model, old_set, new_set }.run("--total") == CommandResult { stdout }
 }
 
 test "a total is withheld if any of its years is" with scenarios {
@@ -862,10 +816,8 @@ test "a total is withheld if any of its years is" with scenarios {
     ("year,2026,2030\na,1,1", "1 year, 2026: withheld, because 2026 is"),
   )
 
-  with_files(() => {
-    stdout = run_on(model, old_set, new_set).stdout + "\nTotal of {total} withheld\n"
-    expect run_on(model, old_set, new_set, "--total") == CommandResult { exit_code: 1, stdout }
-  })
+  stdout = Files { model, old_set, new_set }.run().stdout + "\nTotal of {total} withheld\n"
+  expect Files { model, old_set, new_set }.run("--total") == CommandResult { exit_code: 1, stdout }
 }
 
 test "a total can be printed in fractions" with scenarios {
@@ -895,9 +847,8 @@ test "a total can be printed in fractions" with scenarios {
 
     """
 
-  with_files(() => {
-    expect run_on(product_model, old_set, new_set, "--exact --total") == CommandResult { stdout }
-  })
+  expect Files { model: product_model, old_set, new_set }.run("--exact --total")
+    == CommandResult { stdout }
 }
 
 const sum_model = """
@@ -944,9 +895,8 @@ test "a total is rounded only after adding" with scenarios {
 
     """
 
-  with_files(() => {
-    expect run_on(sum_model, old_set, new_set, "--total --decimals 0") == CommandResult { stdout }
-  })
+  expect Files { model: sum_model, old_set, new_set }.run("--total --decimals 0")
+    == CommandResult { stdout }
 }
 
 test "a total has just the years that both sets cover" with scenarios {
@@ -989,9 +939,7 @@ test "a total has just the years that both sets cover" with scenarios {
 
     """
 
-  with_files(() => {
-    expect run_on(sum_model, old_set, new_set, "--total") == CommandResult { stdout }
-  })
+  expect Files { model: sum_model, old_set, new_set }.run("--total") == CommandResult { stdout }
 }
 
 test "a total of one year can be too small to print" with scenarios {
@@ -1016,9 +964,7 @@ test "a total of one year can be too small to print" with scenarios {
 
     """
 
-  with_files(() => {
-    expect run_on(sum_model, old_set, new_set, "--total") == CommandResult { stdout }
-  })
+  expect Files { model: sum_model, old_set, new_set }.run("--total") == CommandResult { stdout }
 }
 
 test "revisions that cancel out aren't called unchanged" with scenarios {
@@ -1048,9 +994,7 @@ test "revisions that cancel out aren't called unchanged" with scenarios {
 
     """
 
-  with_files(() => {
-    expect run_on(sum_model, old_set, new_set, "--total") == CommandResult { stdout }
-  })
+  expect Files { model: sum_model, old_set, new_set }.run("--total") == CommandResult { stdout }
 }
 
 test "a total follows a model that looks back, and the threshold for a flag" with scenarios {
@@ -1097,9 +1041,7 @@ test "a total follows a model that looks back, and the threshold for a flag" wit
 
     """
 
-  with_files(() => {
-    expect run_on(model, old_set, new_set, "--total --flag-above 5") == CommandResult { stdout }
-  })
+  expect Files { model, old_set, new_set }.run("--total --flag-above 5") == CommandResult { stdout }
 }
 
 test "a cause whose years offset each other is starred in the total" with scenarios {
@@ -1141,10 +1083,8 @@ test "a cause whose years offset each other is starred in the total" with scenar
   // Timing's effects span 200 in all, which is exactly 400% of its total.
   (options, total) =
     each(("", starred), ("--flag-above 399", starred), ("--flag-above 400", steady))
-  with_files(() => {
-    expect run_on(model, old_set, new_set, "--total {options}")
-      == CommandResult { stdout: "{years}\n{total}" }
-  })
+  expect Files { model, old_set, new_set }.run("--total {options}")
+    == CommandResult { stdout: "{years}\n{total}" }
 }
 
 test "a total is withheld though the years on both sides are explained" with scenarios {
@@ -1172,15 +1112,13 @@ test "a total is withheld though the years on both sides are explained" with sce
 
     """
 
-  with_files(() => {
-    expect run_on(model, old_set, new_set, "--total") == CommandResult { exit_code: 1, stdout }
-  })
+  expect Files { model, old_set, new_set }.run("--total") == CommandResult { exit_code: 1, stdout }
 }
 
 // Returns what --total adds to the report, after checking that it changes nothing else.
 fn total_of(budget: Budget, options: Str) -> Text {
-  usual = run_budget(budget, options)
-  run = run_budget(budget, "{options} --total")
+  usual = Files.of(budget).run(options)
+  run = Files.of(budget).run("{options} --total")
   expect run.exit_code == usual.exit_code and run.stderr == usual.stderr
   run.stdout.strip_prefix("{usual.stdout}\n") else panic("the years were printed differently")
 }
@@ -1191,91 +1129,78 @@ test "asking for a total changes nothing that's printed for any year" (
   decimals: u8,
   flag_above: u8,
 ) with scenarios {
-  with_files(() => {
-    budget = budgets.draw(seed, may_look_back)
-    total = total_of(budget, "--decimals {decimals} --flag-above {flag_above}")
-    expect total.starts_with("Total of 3 years") and not total.contains("\n\n")
-  })
+  budget = budgets.draw(seed, may_look_back)
+  total = total_of(budget, "--decimals {decimals} --flag-above {flag_above}")
+  expect total.starts_with("Total of 3 years") and not total.contains("\n\n")
 }
 
 test "150 totals agree with the plain version, and between them have every kind of line"
     with scenarios {
-  with_files(() => {
-    var lines = List<Text>()
-    for seed in 0..150 {
-      budget = budgets.draw(u64(seed), may_look_back: seed % 2 == 0)
-      expected = plain_report.total_lines(budget, flag_above: seed)
-      total = total_of(budget, "--exact --flag-above {seed}")
-      expect total.lines().map(line => line.words().list().join(" ")) == expected
-      lines.append(expected)
-    }
+  var lines = List<Text>()
+  for seed in 0..150 {
+    budget = budgets.draw(u64(seed), may_look_back: seed % 2 == 0)
+    expected = plain_report.total_lines(budget, flag_above: seed)
+    total = total_of(budget, "--exact --flag-above {seed}")
+    expect unpadded_lines(total) == expected
+    lines.append(expected)
+  }
 
-    for words in [
-      "rose by",
-      "fell by",
-      "didn't move",
-      "0 unchanged",
-      "is withheld",
-      "are withheld",
-      "in 2028.",
-      "in 2027, 2029.",
-      "in 2027, 2028, 2029.",
-    ] {
-      expect lines.any(line => line.contains(words))
-    }
-  })
+  for words in [
+    "rose by",
+    "fell by",
+    "didn't move",
+    "0 unchanged",
+    "is withheld",
+    "are withheld",
+    "in 2028.",
+    "in 2027, 2029.",
+    "in 2027, 2028, 2029.",
+  ] {
+    expect lines.any(line => line.contains(words))
+  }
 }
 
 test "a cause whose total depends heavily on the order is starred in the total" (
   seed: u64,
   flag_above: u8,
 ) with scenarios {
-  with_files(() => {
-    budget = each(budgets.draw_offsetting(seed), budgets.draw(seed, may_look_back: true))
-    total = total_of(budget, "--flag-above {flag_above}")
-    if total.contains("withheld") { return }
-    for cause in plain_report.unsteady_in_total(budget, flag_above) {
-      expect total.contains("\n  * {cause}  ")
-    }
-  })
+  budget = each(budgets.draw_offsetting(seed), budgets.draw(seed, may_look_back: true))
+  total = total_of(budget, "--flag-above {flag_above}")
+  if total.contains("withheld") { return }
+  for cause in plain_report.unsteady_in_total(budget, flag_above) {
+    expect total.contains("\n  * {cause}  ")
+  }
 }
 
 test "100 totals whose years offset agree with the plain version, and mix both kinds of note"
     with scenarios {
-  with_files(() => {
-    var totals = List<Text>()
-    for seed in 0..100 {
-      budget = budgets.draw_offsetting(u64(seed))
-      total = total_of(budget, "--exact --flag-above {seed}")
-      expect total.lines().map(line => line.words().list().join(" "))
-        == plain_report.total_lines(budget, flag_above: seed)
-      totals.push(total)
-    }
+  var totals = List<Text>()
+  for seed in 0..100 {
+    budget = budgets.draw_offsetting(u64(seed))
+    total = total_of(budget, "--exact --flag-above {seed}")
+    expect unpadded_lines(total) == plain_report.total_lines(budget, flag_above: seed)
+    totals.push(total)
+  }
 
-    // Each kind of note comes before the other in some total.
-    around = totals
-      .filter(total => total.count("may depend") == 1)
-      .map(total => total.cut_text("may depend"))
-    expect around.any(((before, _)) => before.contains("depends heavily"))
-    expect around.any(((_, after)) => after is some(rest) and rest.contains("depends heavily"))
-  })
+  // Each kind of note comes before the other in some total.
+  around = totals
+    .filter(total => total.count("may depend") == 1)
+    .map(total => total.cut_text("may depend"))
+  expect around.any(((before, _)) => before.contains("depends heavily"))
+  expect around.any(((_, after)) => after is some(rest) and rest.contains("depends heavily"))
 }
 
 test "a total asks nothing more of Python" with scenarios {
-  with_files(() => {
-    expect run_command("model old new --total").exit_code == 0
-    expect Mixtures.average.calls.size == 1
-  })
+  expect funds_per_place.run("--total").exit_code == 0
+  expect Mixtures.average.calls.size == 1
 }
 
 test "a report that stops has no total" with scenarios {
-  with_files(() => {
-    Mixtures.average.answer_next(:malformed)
-    expect run_command("model old new --total") == CommandResult {
-      exit_code: 3,
-      stderr: "forecast-moved: stopped at 2027: Python didn't answer\n",
-    }
-  })
+  Mixtures.average.answer_next(:malformed)
+  expect funds_per_place.run("--total") == CommandResult {
+    exit_code: 3,
+    stderr: "forecast-moved: stopped at 2027: Python didn't answer\n",
+  }
 }
 
 test "an assumption that a slip leaves out of the forecast gets a warning" with scenarios {
@@ -1332,9 +1257,7 @@ test "an assumption that a slip leaves out of the forecast gets a warning" with 
     """
 
   stderr = "forecast-moved: the forecast doesn't use rent_cap\n"
-  with_files(() => {
-    expect run_on(model, old_set, new_set) == CommandResult { stdout, stderr }
-  })
+  expect Files { model, old_set, new_set }.run() == CommandResult { stdout, stderr }
 }
 
 test "the forecast uses what it looks back at, but not what only a side formula does"
@@ -1364,20 +1287,16 @@ test "the forecast uses what it looks back at, but not what only a side formula 
     """
 
   stderr = "forecast-moved: the forecast doesn't use fee\n"
-  with_files(() => {
-    expect run_on(model, old_set, new_set) == CommandResult { stdout, stderr }
-  })
+  expect Files { model, old_set, new_set }.run() == CommandResult { stdout, stderr }
 }
 
 test "an assumption is warned about just when no chain of mentions leads to it" (seed: u64)
     with scenarios {
-  with_files(() => {
-    for step in 0..5 {
-      budget = budgets.draw_tangled(seed +% u64(step))
-      run = run_budget(budget, "")
-      expect run.exit_code <= 1 and run.stderr == plain_report.warnings(budget)
-    }
-  })
+  for step in 0..5 {
+    budget = budgets.draw_tangled(seed +% u64(step))
+    run = Files.of(budget).run()
+    expect run.exit_code <= 1 and run.stderr == plain_report.warnings(budget)
+  }
 }
 
 test "unused assumptions are named in order, before any year, and only for input that's accepted"
@@ -1385,23 +1304,22 @@ test "unused assumptions are named in order, before any year, and only for input
   model = "cause A: b, a_2\ncause B: Z, a, used\nforecast = used"
   rows = "b,1\na_2,1\nZ,1\na,1\nused,1\n"
   warnings = ["Z", "a", "a_2", "b"].map(name => "forecast-moved: the forecast doesn't use {name}\n")
-  with_files(() => {
-    expect run_on(model, "assumption,2027\n{rows}", "assumption,2028\n{rows}")
-      == refusal("old and new have no year in common")
+  old_set = "assumption,2027\n{rows}"
+  expect Files { model, old_set, new_set: "assumption,2028\n{rows}" }.run()
+    == refusal("old.csv and new.csv have no year in common")
 
-    Mixtures.average.answer_next(:malformed)
-    expect run_on(model, "assumption,2027\n{rows}", "assumption,2027\n{rows}").stderr
-      == warnings.join("") + "forecast-moved: stopped at 2027: Python didn't answer\n"
-  })
+  Mixtures.average.answer_next(:malformed)
+  expect Files { model, old_set, new_set: old_set }.run().stderr
+    == warnings.join("") + "forecast-moved: stopped at 2027: Python didn't answer\n"
 }
 
 test "a thousands separator in a formula is refused" with scenarios {
   model = "cause Prices: rent\nforecast = min(rent, 1,500)\n"
+  old_set = "assumption,2027\nrent,1200\n"
+  new_set = "assumption,2027\nrent,1390\n"
   advice = "remove the comma or put a space after it"
-  with_files(() => {
-    expect run_on(model, "assumption,2027\nrent,1200\n", "assumption,2027\nrent,1390\n")
-      == refusal("model:2:23: this looks like a thousands separator: {advice}")
-  })
+  expect Files { model, old_set, new_set }.run()
+    == refusal("m.model:2:23: this looks like a thousands separator: {advice}")
 }
 
 test "a ruled line in a formula is refused" with scenarios {
@@ -1416,10 +1334,8 @@ test "a ruled line in a formula is refused" with scenarios {
   old_set = "assumption,2027\nbenefits,1000\nadmin,50\nfees,100\n"
   new_set = "assumption,2027\nbenefits,1000\nadmin,50\nfees,150\n"
   advice = "remove it or put # before it"
-  with_files(() => {
-    expect run_on(model, old_set, new_set)
-      == refusal("model:5:5: a line of dashes would be read as minus signs: {advice}")
-  })
+  expect Files { model, old_set, new_set }.run()
+    == refusal("m.model:5:5: a line of dashes would be read as minus signs: {advice}")
 }
 
 test "other commas and dashes still work" with scenarios {
@@ -1443,7 +1359,5 @@ test "other commas and dashes still work" with scenarios {
 
     """
 
-  with_files(() => {
-    expect run_on(model, old_set, new_set) == CommandResult { stdout }
-  })
+  expect Files { model, old_set, new_set }.run() == CommandResult { stdout }
 }

@@ -55,6 +55,22 @@ test "bad input is refused before anything is printed" with scenarios {
   expect funds_per_place.run("--decimals -1").exit_code == 2
 }
 
+test "sets that share no year are refused" with scenarios {
+  model = "cause Prices: rent\nforecast = rent\n"
+  old_set = "assumption,2026\nrent,1200\n"
+  new_set = "assumption,2027\nrent,1260\n"
+  expect Files { model, old_set, new_set }.run()
+    == refusal("old.csv and new.csv have no year in common")
+}
+
+test "two causes can't differ only in case" with scenarios {
+  model = "cause Prices: rent\ncause prices: fee\nforecast = rent + fee\n"
+  old_set = "assumption,2027\nrent,1200\nfee,80\n"
+  new_set = "assumption,2027\nrent,1260\nfee,85\n"
+  expect Files { model, old_set, new_set }.run()
+    == refusal("m.model:2:6: there's already a cause named prices")
+}
+
 test "a thousands separator in a formula is refused" with scenarios {
   model = "cause Prices: rent\nforecast = min(rent, 1,500)\n"
   old_set = "assumption,2027\nrent,1200\n"
@@ -98,6 +114,28 @@ test "other commas and dashes still work" with scenarios {
         Prices        +99.00  x1: 400 to 600
         Fees          -50.00  fees: 100 to 150
       New forecast  1,452.00
+
+    """
+
+  expect Files { model, old_set, new_set }.run() == CommandResult { stdout }
+}
+
+test "files are read as editors and spreadsheets save them" with scenarios {
+  model = "\u{feff}# Meals\r\ncause Prices: price\r\ncause Caseload: pupils\r\nforecast = price  # a meal\r\n    * pupils\r\n"
+  old_set = "\u{feff},2028,2027\r\n\"pupils\",200,100\r\n,,\r\nprice, 2.50 ,2\r\n"
+  new_set = "Spring forecast,2027,2028\nprice,3,5/2\n\npupils,100,220"
+  stdout = """
+    2027: the forecast rose by 100.00
+      Old forecast   200.00
+        Prices      +100.00  price: 2 to 3
+        Caseload       0.00  unchanged
+      New forecast   300.00
+
+    2028: the forecast rose by 50.00
+      Old forecast  500.00
+        Caseload    +50.00  pupils: 200 to 220
+        Prices        0.00  unchanged
+      New forecast  550.00
 
     """
 

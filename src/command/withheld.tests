@@ -26,6 +26,33 @@ test "only the year with an undefined mixture is withheld" with scenarios {
   expect Files { model, old_set, new_set }.run() == CommandResult { exit_code: 1, stdout }
 }
 
+test "a power that isn't whole withholds its year" with scenarios {
+  model = """
+    cause Term: term
+    cause Rates: rate
+    cause Volume: loans
+    forecast = loans * (1 + rate) ^ term
+    """
+  old_set = "assumption,2027,2028\nterm,2,2\nrate,10%,10%\nloans,100,100\n"
+  new_set = "assumption,2027,2028\nterm,2.5,3\nrate,20%,10%\nloans,100,100\n"
+  stdout = """
+    2027: withheld, because forecast raises a number to a power that isn't whole in this mixture
+      Rates   old        rate = 10%
+      Term    new        term = 2.5
+      Volume  unchanged  loans = 100
+
+    2028: the forecast rose by 12.10
+      Old forecast  121.00
+        Term        +12.10  term: 2 to 3
+        Rates         0.00  unchanged
+        Volume        0.00  unchanged
+      New forecast  133.10
+
+    """
+
+  expect Files { model, old_set, new_set }.run() == CommandResult { exit_code: 1, stdout }
+}
+
 test "an undefined value withholds each year that reads it" with scenarios {
   model = """
     cause Funding: budget
@@ -84,6 +111,35 @@ test "a year that never reads an undefined value is explained" with scenarios {
     """
 
   expect Files { model, old_set, new_set }.run() == CommandResult { exit_code: 1, stdout }
+}
+
+test "a side formula withholds a year and the total, but a branch that isn't chosen doesn't"
+    with scenarios {
+  model = """
+    cause Funding: budget
+    cause Caseload: people, staff
+    forecast = if(people = 0, 0, budget / people) + staff
+    workload = people / staff
+    """
+  old_set = "assumption,2027,2028\nbudget,100,100\npeople,10,10\nstaff,2,2\n"
+  new_set = "assumption,2027,2028\nbudget,100,120\npeople,0,10\nstaff,2,0\n"
+  stdout = """
+    2027: the forecast fell by 10.00
+      Old forecast   12.00
+        Caseload    -10.00  people: 10 to 0
+        Funding       0.00  unchanged
+      New forecast    2.00
+
+    2028: withheld, because workload divides by zero in this mixture
+      Caseload  new  people = 10
+                     staff = 0
+      Funding   old  budget = 100
+
+    Total of 2 years, 2027 to 2028: withheld, because 2028 is withheld
+
+    """
+
+  expect Files { model, old_set, new_set }.run("--total") == CommandResult { exit_code: 1, stdout }
 }
 
 test "a total is withheld if any of its years is" with scenarios {

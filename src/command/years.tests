@@ -33,6 +33,23 @@ test "a year is explained" with scenarios {
   expect funds_per_place.run("--decimals 1") == CommandResult { stdout }
 }
 
+test "a half rounds away from zero, and what's left over has its own line" with scenarios {
+  model = "cause Wages: wages\ncause Fuel: fuel\nforecast = wages + fuel\n"
+  old_set = "assumption,2027\nwages,10\nfuel,5.4\n"
+  new_set = "assumption,2027\nwages,12.6\nfuel,4.9\n"
+  stdout = """
+    2027: the forecast rose by 3
+      Old forecast  15
+        Wages       +3  wages: 10 to 12.6
+        Fuel        -1  fuel: 5.4 to 4.9
+        (rounding)  +1
+      New forecast  18
+
+    """
+
+  expect Files { model, old_set, new_set }.run("--decimals 0") == CommandResult { stdout }
+}
+
 test "--exact prints fractions" with scenarios {
   stdout = """
     2027: the forecast rose by 15
@@ -46,10 +63,46 @@ test "--exact prints fractions" with scenarios {
   expect funds_per_place.run("--exact") == CommandResult { stdout }
 }
 
+test "powers and percentages are read as in algebra, and --exact overrides --decimals"
+    with scenarios {
+  model = "cause Policy: a\ncause Fees: fee\nforecast = -a^2 + 2^a^2 + 0^0 + 100 * fee\n"
+  old_set = "assumption,2027\na,2\nfee,0\n"
+  new_set = "assumption,2027\na,3\nfee,1/3%\n"
+  stdout = """
+    2027: the forecast rose by 1474/3
+      Old forecast      13
+        Policy        +491  a: 2 to 3
+        Fees          +1/3  fee: 0 to 1/3%
+      New forecast  1513/3
+
+    """
+
+  expect Files { model, old_set, new_set }.run("--decimals 4 --exact") == CommandResult { stdout }
+}
+
 test "the threshold for a flag can be moved" with scenarios {
   // Funding's effect is 5 or 20/3, which is a span of 2/7 of their average.
   expect funds_per_place.run("--flag-above 28").stdout.contains("* Funding depends heavily")
   expect not funds_per_place.run("--flag-above 29").stdout.contains("*")
+}
+
+test "a note quotes a name that has `and` in it" with scenarios {
+  model = "cause Pay and perks: pay\ncause Hiring: staff\nforecast = pay * staff\n"
+  old_set = "assumption,2027\npay,10\nstaff,100\n"
+  new_set = "assumption,2027\npay,20\nstaff,110\n"
+  stdout = """
+    2027: the forecast rose by 1,200.00
+      Old forecast      1,000.00
+        Pay and perks  +1,050.00  pay: 10 to 20
+      * Hiring           +150.00  staff: 100 to 110
+      New forecast      2,200.00
+      * Hiring depends heavily on the other causes. Its effect ranges between:
+          +100.00  if applied first
+          +200.00  if applied after "Pay and perks"
+
+    """
+
+  expect Files { model, old_set, new_set }.run() == CommandResult { stdout }
 }
 
 test "reordering the causes changes nothing" (old_values: [Small; 4], new_values: [Small; 4])

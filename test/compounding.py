@@ -3,34 +3,28 @@
 
 The index is a product of equal factors, one for each cause, so each cause's share is known.
 """
-import os
 import resource
-import subprocess
 from fractions import Fraction
 
-CAUSES, YEARS = range(10), range(2027, 2037)
+from harness import expect_equal_shares, in_every_year, run, write_files
 
-with open("model", "w") as model:
-    for cause in CAUSES:
-        print(f"cause C{cause}: x{cause}", file=model)
-    print("index = previous(index, 1)", *(f"(1 + x{c})" for c in CAUSES), sep=" * ", file=model)
-    print("forecast = 1000 * index", file=model)
+CAUSES = {f"C{c}": f"x{c}" for c in range(10)}
+YEARS = range(2027, 2037)
 
-for file, value in [("old", "0.2%"), ("new", "0.31%")]:
-    with open(file, "w") as rows:
-        print("assumption", *YEARS, sep=",", file=rows)
-        for cause in CAUSES:
-            print(f"x{cause}", *[value] * len(YEARS), sep=",", file=rows)
+
+def forecast(year, factor):
+    return 1000 * Fraction(factor) ** ((year - 2026) * len(CAUSES))
+
+
+names = CAUSES.values()
+model = [f"cause {cause}: {name}" for cause, name in CAUSES.items()]
+model.append("index = previous(index, 1) * " + " * ".join(f"(1 + {name})" for name in names))
+model.append("forecast = 1000 * index")
+old_set = in_every_year(YEARS, dict.fromkeys(names, "0.2%"))
+new_set = in_every_year(YEARS, dict.fromkeys(names, "0.31%"))
+write_files(model, YEARS, old_set, new_set)
 
 # It should take seconds. The limit is on CPU time, so that a busy machine doesn't matter.
 resource.setrlimit(resource.RLIMIT_CPU, (30, 30))
-command = [os.environ["PROGRAM"], "model", "old", "new", "--exact"]
-blocks = subprocess.run(command, check=True, capture_output=True, text=True).stdout.split("\n\n")
-
-for year, block in zip(YEARS, blocks, strict=True):
-    factors = (year - 2026) * len(CAUSES)
-    old, new = (1000 * Fraction(each) ** factors for each in ["1.002", "1.0031"])
-    rows = [line.split() for line in block.splitlines()]
-    shares = [Fraction(row[1]) for row in rows if row[0].startswith("C")]
-    assert rows[0][0] == f"{year}:" and Fraction(rows[0][-1]) == new - old, year
-    assert shares == [(new - old) / len(CAUSES)] * len(CAUSES), year
+changes = {year: forecast(year, "1.0031") - forecast(year, "1.002") for year in YEARS}
+expect_equal_shares(run("--exact"), CAUSES, changes)

@@ -3,32 +3,28 @@
 
 The forecast is a product of equal factors, one for each cause, so each cause's share is known.
 """
-import os
-import subprocess
 from fractions import Fraction
 
-CAUSES, ASSUMPTIONS_EACH, YEARS = 8, 10, range(2027, 2057)
+from harness import expect_equal_shares, in_every_year, run, write_files
 
-groups = {f"C{c}": [f"x{c}_{a}" for a in range(ASSUMPTIONS_EACH)] for c in range(CAUSES)}
-with open("model", "w") as model:
-    for cause, names in groups.items():
-        print(f"cause {cause}: {', '.join(names)}", file=model)
-        print(f"factor_{cause} = (1 + {' + '.join(names)}) ^ (year - 2026)", file=model)
-    print("forecast = 10 ^ 12 *", " * ".join(f"factor_{cause}" for cause in groups), file=model)
+CAUSES = {f"C{c}": [f"x{c}_{a}" for a in range(10)] for c in range(8)}
+YEARS = range(2027, 2057)
 
-for file, value in [("old", "0.01%"), ("new", "0.013%")]:
-    with open(file, "w") as rows:
-        print("assumption", *YEARS, sep=",", file=rows)
-        for names in groups.values():
-            for name in names:
-                print(name, *[value] * len(YEARS), sep=",", file=rows)
 
-command = [os.environ["PROGRAM"], "model", "old", "new", "--exact"]
-blocks = subprocess.run(command, check=True, capture_output=True, text=True).stdout.split("\n\n")
+def forecast(year, factor):
+    return 10**12 * Fraction(factor) ** ((year - 2026) * len(CAUSES))
 
-for year, block in zip(YEARS, blocks, strict=True):
-    old, new = (10**12 * Fraction(factor) ** ((year - 2026) * CAUSES) for factor in ["1.001", "1.0013"])
-    rows = [line.split() for line in block.splitlines()]
-    shares = {row[0]: Fraction(row[1]) for row in rows if row[0] in groups}
-    assert rows[0][0] == f"{year}:" and Fraction(rows[0][-1]) == new - old, year
-    assert shares == {cause: (new - old) / CAUSES for cause in groups}, year
+
+model = []
+for cause, names in CAUSES.items():
+    model.append(f"cause {cause}: {', '.join(names)}")
+    model.append(f"factor_{cause} = (1 + {' + '.join(names)}) ^ (year - 2026)")
+model.append("forecast = 10 ^ 12 * " + " * ".join(f"factor_{cause}" for cause in CAUSES))
+
+assumptions = [name for names in CAUSES.values() for name in names]
+old_set = in_every_year(YEARS, dict.fromkeys(assumptions, "0.01%"))
+new_set = in_every_year(YEARS, dict.fromkeys(assumptions, "0.013%"))
+write_files(model, YEARS, old_set, new_set)
+
+changes = {year: forecast(year, "1.0013") - forecast(year, "1.001") for year in YEARS}
+expect_equal_shares(run("--exact"), CAUSES, changes)

@@ -1,10 +1,11 @@
 #!/usr/bin/env python3
 """Runs the built program, $PROGRAM, on budgets that would take hours, until it warns of that."""
-import os
 import re
 import select
 import subprocess
 import time
+
+from harness import command, in_every_year, write_files
 
 WARNING = (
     r"forecast-moved: (\d+) is slow to work out exactly,"
@@ -12,20 +13,14 @@ WARNING = (
 )
 
 
-def expect_warning(model, years, revisions, *options):
+def expect_warning(model, years, old_values, new_values, *options):
     """The warning has to name the year that's being worked out, and come before its report."""
-    with open("model", "w") as file:
-        file.write(model)
-    for side, name in enumerate(["old", "new"]):
-        with open(name, "w") as rows:
-            print("assumption", *years, sep=",", file=rows)
-            for assumption, values in revisions.items():
-                print(assumption, *[values[side]] * len(years), sep=",", file=rows)
+    old_set, new_set = in_every_year(years, old_values), in_every_year(years, new_values)
+    write_files(model.splitlines(), years, old_set, new_set)
 
     start = time.monotonic()
-    command = [os.environ["PROGRAM"], "model", "old", "new", *options]
     with open("out", "w") as out:
-        run = subprocess.Popen(command, stdout=out, stderr=subprocess.PIPE, text=True)
+        run = subprocess.Popen(command(*options), stdout=out, stderr=subprocess.PIPE, text=True)
     try:
         assert select.select([run.stderr], [], [], 40)[0], f"no warning for:\n{model}"
         line = run.stderr.readline()
@@ -51,8 +46,10 @@ rate = base + 2% * (previous(debt, 30000) / gdp - 1)
 forecast = previous(debt, 30000) * rate
 debt = previous(debt, 30000) + forecast + deficit
 """
-revisions = {"base": ("3.1%", "3.4%"), "growth": ("4%", "3.8%"), "deficit": (800, 900)}
-expect_warning(DEBT, range(2027, 2047), revisions)
+old = {"base": "3.1%", "growth": "4%", "deficit": 800}
+new = {"base": "3.4%", "growth": "3.8%", "deficit": 900}
+expect_warning(DEBT, range(2027, 2047), old, new)
 
 # Python soon has this answer. It's putting it in lowest terms and into digits that takes minutes.
-expect_warning("cause A: a\nforecast = a * (2 / 3) ^ 12000000", [2027], {"a": (1, 1)}, "--exact")
+LONG_FRACTION = "cause A: a\nforecast = a * (2 / 3) ^ 12000000"
+expect_warning(LONG_FRACTION, [2027], {"a": 1}, {"a": 1}, "--exact")

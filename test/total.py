@@ -4,30 +4,26 @@
 Six causes feed a rate that's discounted over 30 years, and it's different in each of 30 years. So
 the years' denominators have little in common, and the total's has about 400,000 digits.
 """
-import os
 import random
 import resource
-import subprocess
 import sys
 import time
 from fractions import Fraction
 
+from harness import run, write_files
+
 CAUSES, YEARS = range(6), range(2027, 2057)
 sys.set_int_max_str_digits(0)
 
-with open("model", "w") as model:
-    for cause in CAUSES:
-        print(f"cause C{cause}: x{cause}", file=model)
-    print(f"forecast = 10 ^ 9 / (1 + {' + '.join(f'x{c}' for c in CAUSES)}) ^ 30", file=model)
+model = [f"cause C{c}: x{c}" for c in CAUSES]
+model.append(f"forecast = 10 ^ 9 / (1 + {' + '.join(f'x{c}' for c in CAUSES)}) ^ 30")
 
-draw, forecasts = random.Random(1), {}
+draw, sets, forecasts = random.Random(1), {}, {}
 for file in ["old", "new"]:
-    rates = [[Fraction(draw.randrange(10**6), 10**8) for _ in YEARS] for _ in CAUSES]
-    forecasts[file] = sum(10**9 / (1 + sum(year)) ** 30 for year in zip(*rates))
-    with open(file, "w") as rows:
-        print("assumption", *YEARS, sep=",", file=rows)
-        for cause in CAUSES:
-            print(f"x{cause}", *rates[cause], sep=",", file=rows)
+    rates = {f"x{c}": [Fraction(draw.randrange(10**6), 10**8) for _ in YEARS] for c in CAUSES}
+    sets[file] = rates
+    forecasts[file] = sum(10**9 / (1 + sum(year)) ** 30 for year in zip(*rates.values()))
+write_files(model, YEARS, sets["old"], sets["new"])
 
 
 def cpu_seconds():
@@ -35,10 +31,9 @@ def cpu_seconds():
     return usage.ru_utime + usage.ru_stime
 
 
-def run(clock, *options):
+def timed_run(clock, *options):
     start = clock()
-    command = [os.environ["PROGRAM"], "model", "old", "new", *options]
-    report = subprocess.run(command, check=True, capture_output=True, text=True).stdout
+    report = run(*options)
     return report, clock() - start
 
 
@@ -51,8 +46,8 @@ def cents(amount):
 for options, as_printed, slowdown in [([], cents, 3), (["--exact"], Fraction, 6)]:
     # The limit is on CPU time, so that a busy machine doesn't matter. The usual run is timed by
     # the clock, since the CPU time of its Python process isn't always counted.
-    usual, usual_time = run(time.monotonic, *options)
-    report, total_time = run(cpu_seconds, *options, "--total")
+    usual, usual_time = timed_run(time.monotonic, *options)
+    report, total_time = timed_run(cpu_seconds, *options, "--total")
     assert report.startswith(usual + "\nTotal of 30 years, 2027 to 2056: "), options
     assert total_time < slowdown * usual_time, (options, total_time, usual_time)
 

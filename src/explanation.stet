@@ -28,19 +28,19 @@ pub type Explanation {
     }
   }
 
-// Whether the cause's effects over the orders span more than `percent` of its contribution.
-pub fn Contribution.depends_heavily(self, percent: Size) -> Bool {
+// A cause is flagged if its effect depends heavily on the others. The report shows that by a star.
+pub fn Contribution.is_flagged(self, flag_above: Size) -> Bool {
   spec low = @lowest.amount.value()
   spec high = @highest.amount.value()
-  claim result == (100 * (high - low) > percent * @amount.value().abs())
+  claim result == (100 * (high - low) > flag_above * @amount.value().abs())
 
   // A cause that costs money in one order and saves it in another isn't passed off as steady.
-  claim if low < 0 < high and low <= @amount.value() <= high and percent <= 100 { result }
+  claim if low < 0 < high and low <= @amount.value() <= high and flag_above <= 100 { result }
 
   // A cause that does the same in every order is never flagged.
   claim if low == high { not result }
 
-  is_wide(@span(), @amount, percent)
+  is_flagged(@span(), @amount, flag_above)
 }
 
 pub fn Contribution.span(self) -> Integer {
@@ -49,10 +49,12 @@ pub fn Contribution.span(self) -> Integer {
   @highest.amount.sub(@lowest.amount)
 }
 
-pub fn is_wide(span: Integer, amount: Integer, percent: Size) -> Bool {
-  claim result == (100 * span.value() > percent * amount.value().abs())
+// The rule for a flag, in a year and in the total: the cause's effects span more than `flag_above`
+// percent of its contribution.
+pub fn is_flagged(span: Integer, amount: Integer, flag_above: Size) -> Bool {
+  claim result == (100 * span.value() > flag_above * amount.value().abs())
 
-  span.mul_int(100).compare(amount.abs().mul_int(percent)) > 0
+  span.mul_int(100).compare(amount.abs().mul_int(flag_above)) > 0
 }
 
 pub type Finding = explained(Explanation) | withheld(Undefined)

@@ -62,7 +62,7 @@ test "a year that Python doesn't answer for is neither explained nor withheld" {
 fn is_a_flagged(text: Str, percent: Size) -> Bool {
   causes = [single("a", "0", "1"), single("b", "0", "1")]
   :explained(found) = explain(forecast(text), 2030, Past {}, causes) else panic("it was withheld")
-  found.contributions[0].depends_heavily(percent)
+  found.contributions[0].is_flagged(percent)
 }
 
 test is_a_flagged {

@@ -10,8 +10,8 @@ import ./mixtures { Effect, Undefined }
 import ./notation { Notation }
 import ./total { CauseInTotal, Total }
 
-// A row of a table. It takes a line for each of its revisions, or one line if it has none.
-data Row { label: Text, figure: Integer, revisions: List<Text> }
+// A row of a table. It takes a line for each of its reasons, or one line if it has none.
+data Row { label: Text, figure: Integer, reasons: List<Text> }
 
 pub fn explained(year: Int, exact: Explanation, notation: Notation, flag_above: Size) -> Text {
   spec order = largest_first(Figures.of(exact))
@@ -28,15 +28,15 @@ pub fn explained(year: Int, exact: Explanation, notation: Notation, flag_above: 
     notes
       == order
         .map(at => exact.contributions[at])
-        .filter(each => each.depends_heavily(flag_above))
+        .filter(each => each.is_flagged(flag_above))
         .map(each => flag_note(each, exact.denominator, notation))
   }
 
-  // Each row has its own cause's revisions, and its own figure from the column that adds up.
+  // Each row has its own cause's reasons, and its own figure from the column that adds up.
   claim before lay_out(shown, rows, _, _) {
     shown == Column.of(Figures.of(exact), notation.scale()) and every place, at in order {
       rows[place].figure == shown.amounts[at]
-        and rows[place].revisions == revisions(exact.contributions[at].cause)
+        and rows[place].reasons == reasons_for(exact.contributions[at].cause)
     }
   }
 
@@ -51,13 +51,13 @@ pub fn explained(year: Int, exact: Explanation, notation: Notation, flag_above: 
   var rows = List<Row>(), notes = List<Text>()
   for at in largest_first(figures) {
     contribution = exact.contributions[at]
-    is_flagged = contribution.depends_heavily(flag_above)
+    is_flagged = contribution.is_flagged(flag_above)
     if is_flagged {
       notes.push(flag_note(contribution, exact.denominator, notation))
     }
 
     label = label_for(contribution.cause.name, is_flagged)
-    rows.push(Row { label, figure: rounded.amounts[at], revisions: revisions(contribution.cause) })
+    rows.push(Row { label, figure: rounded.amounts[at], reasons: reasons_for(contribution.cause) })
   }
 
   "{year}: the forecast {movement(figures, rounded, notation)}\n"
@@ -66,10 +66,10 @@ pub fn explained(year: Int, exact: Explanation, notation: Notation, flag_above: 
 
 spec fn is_label_for(label: Text, contribution: Contribution, flag_above: Size) -> Bool {
   name = contribution.cause.name
-  if contribution.depends_heavily(flag_above) { label == "* {name}" } else { label == "  {name}" }
+  if contribution.is_flagged(flag_above) { label == "* {name}" } else { label == "  {name}" }
 }
 
-fn label_for(name: Str, is_starred: Bool) -> Text { "{if is_starred { "*" } else { " " }} {name}" }
+fn label_for(name: Str, is_flagged: Bool) -> Text { "{if is_flagged { "*" } else { " " }} {name}" }
 
 pub fn totaled(exact: Total, notation: Notation) -> Text {
   spec order = largest_first(exact.figures)
@@ -86,11 +86,11 @@ pub fn totaled(exact: Total, notation: Notation) -> Text {
     }
   }
 
-  // Just the starred causes get a note, in the order of the rows.
+  // Just the flagged causes get a note, in the order of the rows.
   claim before lay_out(_, _, notes, _) {
     notes == order
       .map(at => exact.causes[at])
-      .filter(cause => cause.is_starred())
+      .filter(cause => cause.is_flagged())
       .map(cause => years_note(cause))
   }
 
@@ -102,15 +102,15 @@ pub fn totaled(exact: Total, notation: Notation) -> Text {
     invariant notes
       == order[..place]
         .map(each => exact.causes[each])
-        .filter(each => each.is_starred())
+        .filter(each => each.is_flagged())
         .map(each => years_note(each))
 
     cause = exact.causes[at]
-    if cause.is_starred() { notes.push(years_note(cause)) }
+    if cause.is_flagged() { notes.push(years_note(cause)) }
     rows.push(Row {
-      label: label_for(cause.name, cause.is_starred()),
+      label: label_for(cause.name, cause.is_flagged()),
       figure: rounded.amounts[at],
-      revisions: if cause.is_revised { [] } else { ["unchanged"] },
+      reasons: if cause.is_revised { [] } else { ["unchanged"] },
     })
   }
 
@@ -120,9 +120,9 @@ pub fn totaled(exact: Total, notation: Notation) -> Text {
 
 spec fn is_row_for(row: Row, cause: CauseInTotal) -> Bool {
   name = cause.name
-  is_steady = cause.starred_in.is_empty() and not cause.has_wide_span
+  is_steady = cause.flagged_in.is_empty() and not cause.has_wide_span
   (if is_steady { row.label == "  {name}" } else { row.label == "* {name}" })
-    and (if cause.is_revised { row.revisions.is_empty() } else { row.revisions == ["unchanged"] })
+    and (if cause.is_revised { row.reasons.is_empty() } else { row.reasons == ["unchanged"] })
 }
 
 // A sum of just the other years could be quoted as the cost of them all.
@@ -137,11 +137,11 @@ fn total_of(years: [Int]) -> Text {
 }
 
 fn years_note(cause: CauseInTotal) -> Text {
-  if cause.starred_in.is_empty() {
+  if cause.flagged_in.is_empty() {
     return "* {cause.name} may depend heavily on the other causes, since its years offset each other.\n"
   }
 
-  "* {cause.name} depends heavily on the other causes in {listed(cause.starred_in)}.\n"
+  "* {cause.name} depends heavily on the other causes in {listed(cause.flagged_in)}.\n"
 }
 
 fn listed(years: [Int]) -> Text { years.map(year => "{year}").join(", ") }
@@ -149,8 +149,8 @@ fn listed(years: [Int]) -> Text { years.map(year => "{year}").join(", ") }
 fn lay_out(figures: Column, rows: [Row], notes: [Text], notation: Notation) -> Text {
   var cells: List<List<Text>> = [["Old forecast", notation.plain(figures.old_forecast)]]
   for row in rows {
-    cells.push([row.label, notation.signed(row.figure)] + row.revisions.first_items(1))
-    for line in 1..row.revisions.size { cells.push(["", "", row.revisions[line]]) }
+    cells.push([row.label, notation.signed(row.figure)] + row.reasons.first_items(1))
+    for line in 1..row.reasons.size { cells.push(["", "", row.reasons[line]]) }
   }
 
   if not figures.rounding.is_zero() {
@@ -206,21 +206,21 @@ fn largest_first(exact: Figures) -> List<Int> {
   order
 }
 
-fn revisions(cause: Cause) -> List<Text> {
+fn reasons_for(cause: Cause) -> List<Text> {
   // In a year, a cause's figure always has something beside it.
   claim not result.is_empty()
 
   claim if is_unchanged(cause) {
     result == ["unchanged"]
   } else {
-    result == cause.assumptions.flat_map(each => reasons(each))
+    result == cause.assumptions.flat_map(each => reasons_from(each))
   }
 
   if not cause.is_revised() { return ["unchanged"] }
-  cause.assumptions.flat_map(each => reasons(each))
+  cause.assumptions.flat_map(each => reasons_from(each))
 }
 
-fn reasons(assumption: Assumption) -> List<Text> {
+fn reasons_from(assumption: Assumption) -> List<Text> {
   // An unchanged assumption is never listed as a reason, even in a revised cause.
   claim result.is_empty() == was_never_revised(assumption)
 

@@ -65,14 +65,14 @@ test "earlier revisions follow an assumption's line for this year, or take its p
   both = carried("a", ["1", "1", "1", "1"], ["2", "1", "2", "2"])
   only_earlier = carried("b", ["1", "1"], ["2", "1"])
   respelled = carried("c", ["0.5", "1"], ["50%", "1"])
-  expect revisions(group("All", [both, respelled, only_earlier, single("d", "3", "4")])) == [
+  expect reasons_for(group("All", [both, respelled, only_earlier, single("d", "3", "4")])) == [
     "a: 1 to 2",
     "a: revised earlier, in 2027, 2029",
     "b: revised earlier, in 2029",
     "d: 3 to 4",
   ]
-  expect revisions(only_earlier) == ["b: revised earlier, in 2029"]
-  expect revisions(respelled) == ["unchanged"]
+  expect reasons_for(only_earlier) == ["b: revised earlier, in 2029"]
+  expect reasons_for(respelled) == ["unchanged"]
 }
 
 test "a name with `and` in it isn't read as two causes" {

@@ -1,9 +1,9 @@
 // The total of the years that both sets cover, made from what was already found for each.
 import ./cause { is_unchanged }
-import ./explanation { Explanation, is_wide }
+import ./explanation { Explanation }
 import ./figures { Figures, are_within_spans, in_total, is_sum_of }
 
-pub data CauseInYear { name: Text, is_revised: Bool, is_starred: Bool }
+pub data CauseInYear { name: Text, is_revised: Bool, is_flagged: Bool }
 
 // What the total needs from an explained year. `causes` lines up with the figures' amounts.
 pub data Summary { year: Int, figures: Figures, causes: List<CauseInYear> }
@@ -14,7 +14,7 @@ pub fn Summary.of(year: Int, exact: Explanation, flag_above: Size) -> Summary {
   claim every at, each in exact.contributions {
     result.causes[at].name == each.cause.name
       and result.causes[at].is_revised == (not is_unchanged(each.cause))
-      and result.causes[at].is_starred == each.depends_heavily(flag_above)
+      and result.causes[at].is_flagged == each.is_flagged(flag_above)
   }
 
   Summary {
@@ -23,7 +23,7 @@ pub fn Summary.of(year: Int, exact: Explanation, flag_above: Size) -> Summary {
     causes: exact.contributions.map(each => CauseInYear {
       name: each.cause.name,
       is_revised: each.cause.is_revised(),
-      is_starred: each.depends_heavily(flag_above),
+      is_flagged: each.is_flagged(flag_above),
     }),
   }
 }
@@ -31,12 +31,12 @@ pub fn Summary.of(year: Int, exact: Explanation, flag_above: Size) -> Summary {
 pub data CauseInTotal {
   name: Text,
   is_revised: Bool,
-  starred_in: List<Int>,
+  flagged_in: List<Int>,
   has_wide_span: Bool,  // Whether its years' spans add up to too large a share of its total.
 }
 
 // A total can depend heavily on the order though no year does, if the years offset each other.
-pub fn CauseInTotal.is_starred(self) -> Bool { not @starred_in.is_empty() or @has_wide_span }
+pub fn CauseInTotal.is_flagged(self) -> Bool { not @flagged_in.is_empty() or @has_wide_span }
 
 pub data Total { years: List<Int>, figures: Figures, causes: List<CauseInTotal> }
 
@@ -50,11 +50,11 @@ pub fn Total.of(summaries: [Summary], flag_above: Size) -> Total {
   // The amounts that are added together belong to one cause, and the sum has its name.
   claim every each in summaries { each.names() == result.causes.map(cause => cause.name) }
 
-  // A cause is unchanged just if it is in every year, and has just the years in which it's starred.
+  // A cause is unchanged just if it is in every year, and has just the years in which it's flagged.
   claim every at, cause in result.causes {
     (not cause.is_revised) == summaries.all(each => not each.causes[at].is_revised)
-      and cause.starred_in
-        == summaries.filter(each => each.causes[at].is_starred).map(each => each.year)
+      and cause.flagged_in
+        == summaries.filter(each => each.causes[at].is_flagged).map(each => each.year)
   }
 
   claim every at, cause in result.causes {
@@ -71,7 +71,7 @@ pub fn Total.of(summaries: [Summary], flag_above: Size) -> Total {
       if are_within_spans(gaps, at, years)
           and 100 * in_total(gaps, result.figures, years)
             > flag_above * result.figures.amounts[at].value().abs() {
-        cause.is_starred()
+        cause.is_flagged()
       }
     }
   } by {
@@ -85,8 +85,8 @@ pub fn Total.of(summaries: [Summary], flag_above: Size) -> Total {
     causes: List.filled_by(summaries[0].causes.size, at => CauseInTotal {
       name: summaries[0].causes[at].name,
       is_revised: summaries.any(each => each.causes[at].is_revised),
-      starred_in: summaries.filter(each => each.causes[at].is_starred).map(each => each.year),
-      has_wide_span: is_wide(sum.spans[at], sum.amounts[at], flag_above),
+      flagged_in: summaries.filter(each => each.causes[at].is_flagged).map(each => each.year),
+      has_wide_span: explanation.is_flagged(sum.spans[at], sum.amounts[at], flag_above),
     }),
   }
 }

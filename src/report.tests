@@ -1,3 +1,4 @@
+import big { Integer }
 import ./mixtures { Past }
 import ./model
 import ./samples { carried, forecast, single }

@@ -3,10 +3,11 @@ import ./cause { is_unchanged }
 import ./explanation { Explanation }
 import ./figures { Figures, are_within_spans, in_total, is_sum_of }
 
-pub data CauseInYear { name: Text, is_revised: Bool, is_flagged: Bool }
+data CauseInYear { name: Text, is_revised: Bool, is_flagged: Bool }
 
 // What the total needs from an explained year. `causes` lines up with the figures' amounts.
-pub data Summary { year: Int, figures: Figures, causes: List<CauseInYear> }
+pub type Summary { year: Int, figures: Figures, causes: List<CauseInYear> }
+  claim @causes.size == @figures.amounts.size
 
 pub fn Summary.of(year: Int, exact: Explanation, flag_above: Size) -> Summary {
   claim result.year == year and result.figures == Figures.of(exact)
@@ -28,15 +29,12 @@ pub fn Summary.of(year: Int, exact: Explanation, flag_above: Size) -> Summary {
   }
 }
 
-pub data CauseInTotal {
-  name: Text,
-  is_revised: Bool,
-  flagged_in: List<Int>,
-  has_wide_span: Bool,  // Whether its years' spans add up to too large a share of its total.
-}
+// Why a cause is flagged in the total.
+pub type Flag =
+  | in_years(List<Int>)  // It's flagged in each of these years.
+  | years_offset  // It's steady in each year, but their spans add up to too much of its total.
 
-// A total can depend heavily on the order though no year does, if the years offset each other.
-pub fn CauseInTotal.is_flagged(self) -> Bool { not @flagged_in.is_empty() or @has_wide_span }
+pub data CauseInTotal { name: Text, is_revised: Bool, flag: Flag? }
 
 pub data Total { years: List<Int>, figures: Figures, causes: List<CauseInTotal> }
 
@@ -50,17 +48,21 @@ pub fn Total.of(summaries: [Summary], flag_above: Size) -> Total {
   // The amounts that are added together belong to one cause, and the sum has its name.
   claim every each in summaries { each.names() == result.causes.map(cause => cause.name) }
 
-  // A cause is unchanged just if it is in every year, and has just the years in which it's flagged.
+  // A cause is unchanged just if it is in every year.
   claim every at, cause in result.causes {
     (not cause.is_revised) == summaries.all(each => not each.causes[at].is_revised)
-      and cause.flagged_in
-        == summaries.filter(each => each.causes[at].is_flagged).map(each => each.year)
   }
 
+  // Its flag has just the years in which it's flagged. If there are none, its summed span decides.
   claim every at, cause in result.causes {
-    cause.has_wide_span
-      == (100 * result.figures.spans[at].value()
-        > flag_above * result.figures.amounts[at].value().abs())
+    flagged = summaries.filter(each => each.causes[at].is_flagged).map(each => each.year)
+    span = result.figures.spans[at].value()
+    size = result.figures.amounts[at].value().abs()
+    match cause.flag {
+      some(:in_years(listed)) => listed == flagged and not flagged.is_empty()
+      some(:years_offset) => flagged.is_empty() and 100 * span > flag_above * size
+      none => flagged.is_empty() and 100 * span <= flag_above * size
+    }
   }
 
   // No total that depends heavily on the order is passed off as steady. Take any two orders, and
@@ -71,7 +73,7 @@ pub fn Total.of(summaries: [Summary], flag_above: Size) -> Total {
       if are_within_spans(gaps, at, years)
           and 100 * in_total(gaps, result.figures, years)
             > flag_above * result.figures.amounts[at].value().abs() {
-        cause.is_flagged()
+        cause.flag is not none
       }
     }
   } by {
@@ -85,10 +87,16 @@ pub fn Total.of(summaries: [Summary], flag_above: Size) -> Total {
     causes: List.filled_by(summaries[0].causes.size, at => CauseInTotal {
       name: summaries[0].causes[at].name,
       is_revised: summaries.any(each => each.causes[at].is_revised),
-      flagged_in: summaries.filter(each => each.causes[at].is_flagged).map(each => each.year),
-      has_wide_span: explanation.is_flagged(sum.spans[at], sum.amounts[at], flag_above),
+      flag: flag_in_total(at, summaries, sum, flag_above),
     }),
   }
+}
+
+fn flag_in_total(at: Int, summaries: [Summary], sum: Figures, flag_above: Size) -> Flag? {
+  years = summaries.filter(each => each.causes[at].is_flagged).map(each => each.year)
+  if not years.is_empty() { return :in_years(years) }
+  if explanation.is_flagged(sum.spans[at], sum.amounts[at], flag_above) { return :years_offset }
+  none
 }
 
 fn Summary.names(self) -> List<Text> { @causes.map(cause => cause.name) }

@@ -6,85 +6,17 @@ import cli
 import io
 import system
 import tasks
-import ./assumptions { AssumptionSet }
+import ./assumptions
 import ./cause { Cause }
 import ./explanation { Finding }
+import ./failure { Exit, Failure, stopped_at }
 import ./formula { Formula }
+import ./inputs { Inputs }
 import ./mixtures { Past }
-import ./model { Model }
-import ./notation { Notation }
+import ./options { Options }
 import ./product { Product }
 import ./report
 import ./total { Summary, Total }
-
-// Divides the change in a budget forecast among its revised assumptions. MODEL has the causes and
-// the formulas. OLD and NEW are CSV files, with a row for each assumption and a column for each
-// year.
-data Options {
-  model: cli.File,
-  old_set: cli.File,
-  new_set: cli.File,
-  decimals: u8 = 2,       // round the figures to N decimal places
-  exact: Bool,            // print the figures as fractions, with no rounding
-  flag_above: Size = 50,  // flag a cause whose effects span more than this share of their average
-  total: Bool,            // end with the total of the years that both sets cover
-}
-
-Options is cli.Cli {
-  model as "MODEL",
-  old_set as "OLD",
-  new_set as "NEW",
-  decimals as "--decimals N",
-  flag_above as "--flag-above PERCENT"
-}
-
-fn Options.notation(self, denominator: Product) -> Notation {
-  if @exact { :fractions(denominator) } else { :decimals(@decimals) }
-}
-
-table Exit   | code: u8 {
-  explained  | 0
-  withheld   | 1
-  bad_input  | 2
-  incomplete | 3
-}
-
-type Failure { exit: Exit, message: Text }
-
-fn bad_input(message: Str) -> Failure { Failure { exit: :bad_input, message } }
-
-fn stopped_at(year: Int, problem: Str) -> Failure {
-  Failure { exit: :incomplete, message: "stopped at {year}: {problem}" }
-}
-
-fn read_text(file: cli.File) -> Text {
-  io.read_text(file.path()) catch e { fail bad_input("{e.unquoted()}") }
-}
-
-fn read_model(file: cli.File) -> Model {
-  text = read_text(file)
-  model.parse(text) catch e { fail bad_input("{file}:{e.line}:{e.column}: {e.message}") }
-}
-
-fn read_assumptions(file: cli.File, model: Model) -> AssumptionSet {
-  text = read_text(file)
-  assumptions.parse(text, model) catch e {
-    place = if e.line is some(line) { "{file}:{line}" } else { "{file}" }
-    fail bad_input("{place}: {e.message}")
-  }
-}
-
-// To look back, both sets need every year since the first that either has.
-fn check_for_gaps(options: Options, old_set: AssumptionSet, new_set: AssumptionSet) {
-  start = min(old_set.first_year(), new_set.first_year())
-  var gaps = List<Text>()
-  if old_set.first_gap(start) is some(year) { gaps.push("{options.old_set} lacks {year}") }
-  if new_set.first_gap(start) is some(year) { gaps.push("{options.new_set} lacks {year}") }
-  if gaps.is_empty() { return }
-
-  rule = "the model uses previous, so both sets have to begin in the same year and skip none"
-  fail bad_input("{gaps.join(" and ")}: {rule}")
-}
 
 fn print(text: Str) {
   io.with_stdout(add => add(text)) catch e {
@@ -200,14 +132,7 @@ fn report_year(
   YearReport { finding, text }
 }
 
-fn print_year(
-  year: Int,
-  model: Model,
-  old_set: AssumptionSet,
-  new_set: AssumptionSet,
-  options: Options,
-  edit has_warned: Bool,
-) -> Finding {
+fn print_year(year: Int, inputs: Inputs, options: Options, edit has_warned: Bool) -> Finding {
   // The year's report is printed, and nothing else is. The total is given the same finding.
   claim print.calls.size <= 1
   claim if succeeds {
@@ -217,8 +142,8 @@ fn print_year(
   }
 
   YearReport { finding, text } = warn_if_slow(year, edit has_warned, () => {
-    past = assumptions.past_of(year, model, old_set)
-    causes = assumptions.causes_in(year, model, old_set, new_set)
+    past = assumptions.past_of(year, inputs.model, inputs.old_set)
+    causes = assumptions.causes_in(year, inputs.model, inputs.old_set, inputs.new_set)
     warn_if_many_causes(year, causes)
 
     // If Python runs out of memory or is killed, the call to it panics. Writing out long figures
@@ -226,7 +151,7 @@ fn print_year(
     tasks.isolated_yielding(
       tasks.Limits {},
       forever,
-      () => report_year(model.formulas, year, past, causes, options),
+      () => report_year(inputs.model.formulas, year, past, causes, options),
     )
   }) catch tasks.StopReport(_) {
     fail stopped_at(year, "the calculation crashed, perhaps for lack of memory")
@@ -265,26 +190,18 @@ fn print_total(years: [Int], summaries: [Summary], withheld_years: [Int], option
 }
 
 fn run(options: Options) -> Exit {
-  model = read_model(options.model)
-  old_set = read_assumptions(options.old_set, model)
-  new_set = read_assumptions(options.new_set, model)
-  if model.looks_back() { check_for_gaps(options, old_set, new_set) }
-  shared_years = old_set.years().filter(year => new_set.covers(year)).sorted()
-  if shared_years.is_empty() {
-    fail bad_input("{options.old_set} and {options.new_set} have no year in common")
-  }
-
-  for name in model.unused_assumptions() { warn("the forecast doesn't use {name}") }
+  inputs = Inputs.from_files(options)
+  for name in inputs.model.unused_assumptions() { warn("the forecast doesn't use {name}") }
 
   var summaries = List<Summary>(), withheld_years = List<Int>(), has_warned = false
-  for index, year in Set.of(old_set.years() + new_set.years()).keys().sorted() {
+  for index, year in inputs.years() {
     if index > 0 { print("\n") }
-    if not (old_set.covers(year) and new_set.covers(year)) {
-      print(report.not_compared(year, is_in_old_set: old_set.covers(year)))
+    if not inputs.can_compare(year) {
+      print(report.not_compared(year, is_in_old_set: inputs.old_set.covers(year)))
       continue
     }
 
-    finding = print_year(year, model, old_set, new_set, options, edit has_warned)
+    finding = print_year(year, inputs, options, edit has_warned)
     match finding {
       :explained(exact) => if options.total {
         summaries.push(Summary.of(year, exact, options.flag_above))
@@ -295,6 +212,7 @@ fn run(options: Options) -> Exit {
 
   if options.total {
     print("\n")
+    shared_years = inputs.years().filter(year => inputs.can_compare(year))
     print_total(shared_years, summaries, withheld_years, options)
   }
 

@@ -36,13 +36,35 @@ fn print_year(year: Int, inputs: Inputs, options: Options, edit timer: SlowYearT
   finding
 }
 
-// Each of the years has a summary, or else is withheld.
-fn print_total(years: [Int], summaries: [Summary], withheld_years: [Int], options: Options) {
+// How a year that both sets cover came out, as far as the total needs to know.
+type Outcome = explained(Summary) | withheld(year: Int)
+
+fn Outcome.of(year: Int, finding: Finding, flag_above: Size) -> Outcome {
+  match finding {
+    :explained(exact) => :explained(Summary.of(year, exact, flag_above))
+    :withheld(_) => :withheld(year)
+  }
+}
+
+fn Outcome.year(self) -> Int {
+  match self {
+    :explained(summary) => summary.year
+    :withheld(year) => year
+  }
+}
+
+fn Outcome.summary(self) -> Summary? {
+  if self is :explained(summary) { summary } else { none }
+}
+
+fn print_total(outcomes: [Outcome], options: Options) {
+  spec is_all_explained = every each in outcomes { each is :explained(_) }
+
   // No figures are reported if a year is withheld. Otherwise they're these years' total, in the
   // notation that the user asked for.
   claim before report.totaled(exact, notation) {
-    withheld_years.is_empty()
-      and exact == Total.of(summaries, options.flag_above)
+    is_all_explained
+      and exact == Total.of(outcomes.filter_map(each => each.summary()), options.flag_above)
       and if options.exact {
         notation is :fractions(_) and notation.scale() == exact.figures.denominator.number
       } else {
@@ -51,15 +73,16 @@ fn print_total(years: [Int], summaries: [Summary], withheld_years: [Int], option
   }
 
   claim print.calls.size <= 1
-  claim if succeeds and withheld_years.is_empty() {
+  claim if succeeds and is_all_explained {
     last report.totaled returned text and print(text) returned _
   }
 
+  withheld_years = outcomes.filter(each => each is :withheld(_)).map(each => each.year())
   if withheld_years.is_empty() {
-    exact = Total.of(summaries, options.flag_above)
+    exact = Total.of(outcomes.filter_map(each => each.summary()), options.flag_above)
     print(report.totaled(exact, options.notation(exact.figures.denominator)))
   } else {
-    print(report.total_withheld(years, withheld_years))
+    print(report.total_withheld(outcomes.map(each => each.year()), withheld_years))
   }
 }
 
@@ -67,7 +90,7 @@ fn run(options: Options) -> Exit {
   inputs = Inputs.from_files(options)
   warn_of_unused_assumptions(inputs.model)
 
-  var summaries = List<Summary>(), withheld_years = List<Int>(), timer = SlowYearTimer()
+  var exit = Exit.explained, outcomes = List<Outcome>(), timer = SlowYearTimer()
   for index, year in inputs.years() {
     if index > 0 { print("\n") }
     if not inputs.can_compare(year) {
@@ -76,21 +99,16 @@ fn run(options: Options) -> Exit {
     }
 
     finding = print_year(year, inputs, options, edit timer)
-    match finding {
-      :explained(exact) => if options.total {
-        summaries.push(Summary.of(year, exact, options.flag_above))
-      }
-      :withheld(_) => withheld_years.push(year)
-    }
+    if finding is :withheld(_) { exit = :withheld }
+    if options.total { outcomes.push(Outcome.of(year, finding, options.flag_above)) }
   }
 
   if options.total {
     print("\n")
-    shared_years = inputs.years().filter(year => inputs.can_compare(year))
-    print_total(shared_years, summaries, withheld_years, options)
+    print_total(outcomes, options)
   }
 
-  if withheld_years.is_empty() { :explained } else { :withheld }
+  exit
 }
 
 fn main() -> u8 {

@@ -6,7 +6,7 @@ import ./figures { Figures, are_within_spans, in_total, is_sum_of }
 data CauseInYear { name: Text, is_revised: Bool, is_flagged: Bool }
 
 // What the total needs from an explained year. `causes` lines up with the figures' amounts.
-pub type Summary { year: Int, figures: Figures, causes: List<CauseInYear> }
+pub type Summary { pub readonly year: Int, figures: Figures, causes: List<CauseInYear> }
   claim @causes.size == @figures.amounts.size
 
 pub fn Summary.of(year: Int, exact: Explanation, flag_above: Size) -> Summary {

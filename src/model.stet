@@ -20,10 +20,29 @@ pub type Model {
   // Causes are put in order by name, and Python's answers are looked up by it.
   claim @groups.all_distinct(group => group.cause)
 
+pub fn Model.looks_back(self) -> Bool { not @carried.is_empty() }
+
+pub fn Model.assumptions(self) -> List<Text> { @groups.flat_map(group => group.assumptions) }
+
+// The assumptions that the forecast doesn't use, in order of name.
+pub fn Model.unused_assumptions(self) -> List<Text> {
+  spec reached = mentions.with_all_they_mention(["forecast"], @formulas)
+  claim every name: Text {
+    result.has(name) == (@assumptions().has(name) and not reached.has(name))
+  }
+
+  used = mentions.with_all_they_mention(["forecast"], @formulas)
+  @assumptions().filter(name => not used.has(name)).sorted()
+}
+
 pub fn parse(text: Str) -> Model {
   var input = scan.new(text.trim_prefix("\u{feff}"), scan.Comments { line: "#" })
-  check_line_ends(input)
-  check_for_ruled_lines(input)
+  check_each_line(input, find_other_line_end, "a line has to end with LF or CR LF")
+  check_each_line(
+    input,
+    find_ruled_line,
+    "a line of dashes would be read as minus signs: remove it or put # before it",
+  )
 
   var model = Model { groups: [], formulas: [], carried: Set() }
   var scope = Scope { known: Set.of(["year"]) }
@@ -32,7 +51,7 @@ pub fn parse(text: Str) -> Model {
       cause = read_cause_name(edit input, model.groups)
       model.groups.push(Group {
         cause,
-        assumptions: read_assumptions(edit input, edit scope.known),
+        assumptions: read_assumption_names(edit input, edit scope.known),
       })
 
       expect_line_break(edit input, "a comma")
@@ -58,53 +77,31 @@ pub fn parse(text: Str) -> Model {
   model
 }
 
-pub fn Model.looks_back(self) -> Bool { not @carried.is_empty() }
-
-pub fn Model.assumptions(self) -> List<Text> { @groups.flat_map(group => group.assumptions) }
-
-// The assumptions that the forecast doesn't use, in order of name.
-pub fn Model.unused_assumptions(self) -> List<Text> {
-  spec reached = mentions.with_all_they_mention(["forecast"], @formulas)
-  claim every name: Text {
-    result.has(name) == (@assumptions().has(name) and not reached.has(name))
+// Fails at the first mistake. `find_mistake` returns its offset in the line that it's given.
+fn check_each_line(take input: Scanner, find_mistake: fn(Str) -> Int?, message: Str) {
+  while not input.is_at_end() {
+    start = input.offset()
+    if find_mistake(input.eat_until('\n')) is some(at) { fail input.error_at(start + at, message) }
+    _ = input.eat("\n")
   }
-
-  used = mentions.with_all_they_mention(["forecast"], @formulas)
-  @assumptions().filter(name => not used.has(name)).sorted()
 }
 
 // Only an LF ends a comment, but an editor may start a new line at any of these too. What followed
 // would then look like part of a formula, and be ignored.
-fn is_other_line_end(char: Char) -> Bool {
-  char is '\r' | '\u{b}' | '\u{c}' | '\u{85}' | '\u{2028}' | '\u{2029}'
-}
-
-fn check_line_ends(take input: Scanner) {
-  while not input.is_at_end() {
-    _ = input.eat_chars_while(char => char != '\n' and not is_other_line_end(char))
-    end = input.offset()
-    if not unicode.trim(input.eat_until('\n')).is_empty() {
-      fail input.error_at(end, "a line has to end with LF or CR LF")
+fn find_other_line_end(line: Str) -> Int? {
+  for (at, char) in unicode.char_indices(line) {
+    if char is '\r' | '\u{b}' | '\u{c}' | '\u{85}' | '\u{2028}' | '\u{2029}' {
+      return if unicode.trim(line[at..]).is_empty() { none } else { at }
     }
-
-    _ = input.eat("\n")
   }
+
+  none
 }
 
 // A formula can go on over several lines, so a rule under a subtotal could reverse the next term.
-fn check_for_ruled_lines(take input: Scanner) {
-  while not input.is_at_end() {
-    start = input.offset()
-    (line, _) = input.eat_until('\n').cut('#')
-    if line.count("-") >= 2 and line.replace("-", "").is_blank() {
-      fail input.error_at(
-        start + line.find_or_end('-'),
-        "a line of dashes would be read as minus signs: remove it or put # before it",
-      )
-    }
-
-    _ = input.eat("\n")
-  }
+fn find_ruled_line(line: Str) -> Int? {
+  (code, _) = line.cut('#')
+  if code.count("-") >= 2 and code.replace("-", "").is_blank() { code.find('-') } else { none }
 }
 
 const ends_cause_name = ascii_set(":#\r\n")
@@ -139,7 +136,7 @@ fn read_cause_name(edit input: Scanner, earlier: [Group]) -> Text {
   name
 }
 
-fn read_assumptions(edit input: Scanner, edit known: Set<Text>) -> List<Text> {
+fn read_assumption_names(edit input: Scanner, edit known: Set<Text>) -> List<Text> {
   var names = List<Text>()
   loop {
     name = read_new_name(edit input, known)

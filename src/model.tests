@@ -119,6 +119,10 @@ test "a comment can't hide what an editor shows as the next line" {
     == "2:21: a line has to end with LF or CR LF"
 }
 
+test "a stray line end is reported before a line of dashes, even one above it" {
+  expect mistake("---\nforecast = 1  # é\r  + 2") == "2:18: a line has to end with LF or CR LF"
+}
+
 test "a stray line end is let be if nothing follows it on its line" {
   expect mistake("forecast = 1  # one" + each("\r", "\r\r\n", "\n\u{c}\n", "\u{2028} \n")) == "none"
 }

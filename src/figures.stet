@@ -1,4 +1,4 @@
-// The exact figures of one table in the report.
+// The exact figures of one year, or their sums over several years.
 import big { Integer }
 import ./explanation { Explanation }
 import ./fraction { Positive }
@@ -10,7 +10,10 @@ pub type Figures {
   pub readonly old_forecast: Integer,
   pub readonly new_forecast: Integer,
   pub readonly amounts: List<Integer>,  // The causes' contributions, in order of name.
-  pub readonly spans: List<Integer>,    // Each one's highest effect minus its lowest, year by year.
+
+  // Each cause's highest effect minus its lowest in one year, or the sum of those over the years.
+  // They aren't printed, and only decide a flag in the total.
+  pub readonly spans: List<Integer>,
 }
   claim @spans.size == @amounts.size
   // The contributions add exactly to the change in the forecast.
@@ -33,22 +36,23 @@ pub fn Figures.of(year: Explanation) -> Figures {
   }
 }
 
-type Line = old_forecast | amount(Int) | span(Int) | new_forecast
+// Names one of the figures, so that a claim can speak of them all.
+type Figure = old_forecast | amount(Int) | span(Int) | new_forecast
 
 // One of the figures, as a count of 1/denominator. A cause that isn't there contributes nothing.
-spec fn units(table: Figures, line: Line) -> Int {
-  match line {
-    :old_forecast => table.old_forecast.value()
-    :amount(at) => if 0 <= at < table.amounts.size { table.amounts[at].value() } else { 0 }
-    :span(at) => if 0 <= at < table.spans.size { table.spans[at].value() } else { 0 }
-    :new_forecast => table.new_forecast.value()
+spec fn units(figures: Figures, figure: Figure) -> Int {
+  match figure {
+    :old_forecast => figures.old_forecast.value()
+    :amount(at) => if 0 <= at < figures.amounts.size { figures.amounts[at].value() } else { 0 }
+    :span(at) => if 0 <= at < figures.spans.size { figures.spans[at].value() } else { 0 }
+    :new_forecast => figures.new_forecast.value()
   }
 }
 
-spec fn denominator_of(table: Figures) -> Int {
+spec fn denominator_of(figures: Figures) -> Int {
   claim result > 0
 
-  table.denominator.number.value()
+  figures.denominator.number.value()
 }
 
 spec fn is_common_denominator(common: Int, years: [Figures]) -> Bool {
@@ -56,14 +60,14 @@ spec fn is_common_denominator(common: Int, years: [Figures]) -> Bool {
 }
 
 // The sum of one figure over the years, as a count of 1/common.
-spec fn sum_over(common: Int, years: [Figures], line: Line) -> Int {
-  years.sum(year => units(year, line) * (common / denominator_of(year)))
+spec fn sum_over(common: Int, years: [Figures], figure: Figure) -> Int {
+  years.sum(year => units(year, figure) * (common / denominator_of(year)))
 }
 
 // Whether each figure in `total` is the exact sum of that figure over the years.
 pub spec fn is_sum_of(total: Figures, years: [Figures]) -> Bool {
-  is_common_denominator(denominator_of(total), years) and every line: Line {
-    units(total, line) == sum_over(denominator_of(total), years, line)
+  is_common_denominator(denominator_of(total), years) and every figure: Figure {
+    units(total, figure) == sum_over(denominator_of(total), years, figure)
   }
 }
 
@@ -97,9 +101,9 @@ fn Figures.plus(self, other: Figures) -> Figures {
 
   claim result.amounts.size == @amounts.size
   claim denominator_of(result) == denominator_of(self) * denominator_of(other)
-  claim every line: Line {
-    units(result, line)
-      == units(self, line) * denominator_of(other) + units(other, line) * denominator_of(self)
+  claim every figure: Figure {
+    units(result, figure)
+      == units(self, figure) * denominator_of(other) + units(other, figure) * denominator_of(self)
   }
 
   (mine, theirs) = (@denominator.number, other.denominator.number)
@@ -151,22 +155,22 @@ proof fn scale_up(common: Int, factor: Int, years: [Figures]) {
   require common > 0, factor > 0, is_common_denominator(common, years)
 
   claim is_common_denominator(common * factor, years)
-  claim every line: Line {
-    sum_over(common * factor, years, line) == sum_over(common, years, line) * factor
+  claim every figure: Figure {
+    sum_over(common * factor, years, figure) == sum_over(common, years, figure) * factor
   } by {
-    scale_up_line(common, factor, years, line)
+    scale_up_figure(common, factor, years, figure)
   }
 }
 
-proof fn scale_up_line(common: Int, factor: Int, years: [Figures], line: Line) {
+proof fn scale_up_figure(common: Int, factor: Int, years: [Figures], figure: Figure) {
   require common > 0, factor > 0, is_common_denominator(common, years)
 
-  claim sum_over(common * factor, years, line) == sum_over(common, years, line) * factor
+  claim sum_over(common * factor, years, figure) == sum_over(common, years, figure) * factor
 
   sum_scaled(
     years,
     factor,
-    year => units(year, line) * (common / denominator_of(year)),
-    year => units(year, line) * (common * factor / denominator_of(year)),
+    year => units(year, figure) * (common / denominator_of(year)),
+    year => units(year, figure) * (common * factor / denominator_of(year)),
   )
 }

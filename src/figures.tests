@@ -15,7 +15,7 @@ fn Sample.figures(self) -> Figures {
   }
 }
 
-fn Figures.column(self) -> List<Fraction> {
+fn Figures.as_fractions(self) -> List<Fraction> {
   ([@old_forecast] + @amounts + [@new_forecast] + @spans).map(numerator => Fraction {
     numerator,
     denominator: @denominator.number,
@@ -25,15 +25,18 @@ fn Figures.column(self) -> List<Fraction> {
 test "years with different denominators are added exactly" {
   thirds = Sample { denominator: 3, start: 3, first: -1, second: 0, span: 2 }.figures()
   seventieths = Sample { denominator: 70, start: 70, first: -9, second: -13, span: 1 }.figures()
-  expect "{Figures.sum([thirds, seventieths]).column()}"
+  expect "{Figures.sum([thirds, seventieths]).as_fractions()}"
     == "[2, -97/210, -13/70, 142/105, 143/210, 0]"
 }
 
 test "a sum agrees with adding each figure a year at a time" (first: Sample, rest: List<Sample>) {
   years = ([first] + rest).map(sample => sample.figures())
-  for line, figure in Figures.sum(years).column() {
+  for at, figure in Figures.sum(years).as_fractions() {
     var expected = Fraction.whole(0)
-    for year in years { expected = plain_formulas.sum(expected, year.column()[line]) }
+    for year in years {
+      expected = plain_formulas.sum(expected, year.as_fractions()[at])
+    }
+
     expect figure.has_value_of(expected)
   }
 }

@@ -51,15 +51,16 @@ pub fn Fraction.has_value_of(self, other: Fraction) -> Bool {
   @numerator.mul(other.denominator).compare(other.numerator.mul(@denominator)) == 0
 }
 
-// Prints in lowest terms, as -7/2 or 3.
+// Prints in lowest terms, as -7/2 or 3. Only tests use this, as the plain way to reach them. The
+// report finds the common factor by `Product.gcd`, which is quicker for a total.
 pub Fraction is Shown {
   fn text(self) -> Text {
-    @reduced_by(@numerator.magnitude.gcd(@denominator.magnitude))
+    @text_reduced_by(@numerator.magnitude.gcd(@denominator.magnitude))
   }
 }
 
-// Prints the fraction with a common factor divided out.
-pub fn Fraction.reduced_by(self, factor: Nat) -> Text {
+// Returns the fraction's text, with a common factor divided out.
+pub fn Fraction.text_reduced_by(self, factor: Nat) -> Text {
   common = factor.to_integer()
   above = @numerator.div_rounded(common, :down) else panic("the denominator isn't zero")
   below = @denominator.div_rounded(common, :down) else panic("the denominator isn't zero")

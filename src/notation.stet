@@ -19,7 +19,7 @@ pub fn Notation.plain(self, steps: Integer) -> Text {
     :decimals(places) => as_decimal(steps, places)
     :fractions(denominator) => {
       fraction = Fraction { numerator: steps, denominator: denominator.number }
-      fraction.reduced_by(denominator.gcd(steps.magnitude))
+      fraction.text_reduced_by(denominator.gcd(steps.magnitude))
     }
   }
 }

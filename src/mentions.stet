@@ -1,8 +1,8 @@
 // Follows chains of mentions among formulas, to find what's carried and what the forecast uses.
-import ./formula
+import ./formula { Formula }
 
 // Whether `found` has `names`, and all that the formulas in it mention.
-spec fn is_closed(found: Set<Text>, names: [Text], formulas: [formula.Formula]) -> Bool {
+spec fn is_closed(found: Set<Text>, names: [Text], formulas: [Formula]) -> Bool {
   every name in names { found.has(name) } and every each in formulas {
     if found.has(each.name) {
       every name in each.mentions() { found.has(name) }
@@ -11,7 +11,7 @@ spec fn is_closed(found: Set<Text>, names: [Text], formulas: [formula.Formula]) 
 }
 
 // Adds what the formulas among `names` mention, directly or through other formulas.
-pub fn with_all_they_mention(names: [Text], formulas: [formula.Formula]) -> Set<Text> {
+pub fn with_all_they_mention(names: [Text], formulas: [Formula]) -> Set<Text> {
   // Nothing is missed, and nothing could be left out.
   claim is_closed(result, names, formulas)
   claim every other: Set<Text> {

@@ -6,7 +6,7 @@
 import scan { Scanner }
 import unicode
 import ./formula { Formula, Scope, name_characters }
-import ./mentions
+import ./mentions { with_all_they_mention }
 
 pub data Group { cause: Text, assumptions: List<Text> }
 
@@ -26,12 +26,12 @@ pub fn Model.assumptions(self) -> List<Text> { @groups.flat_map(group => group.a
 
 // The assumptions that the forecast doesn't use, in order of name.
 pub fn Model.unused_assumptions(self) -> List<Text> {
-  spec reached = mentions.with_all_they_mention(["forecast"], @formulas)
+  spec reached = with_all_they_mention(["forecast"], @formulas)
   claim every name: Text {
     result.has(name) == (@assumptions().has(name) and not reached.has(name))
   }
 
-  used = mentions.with_all_they_mention(["forecast"], @formulas)
+  used = with_all_they_mention(["forecast"], @formulas)
   @assumptions().filter(name => not used.has(name)).sorted()
 }
 
@@ -72,8 +72,7 @@ pub fn parse(text: Str) -> Model {
     fail input.error("there's no formula named forecast")
   }
 
-  model.carried =
-    mentions.with_all_they_mention(scope.look_backs.map(each => each.name), model.formulas)
+  model.carried = with_all_they_mention(scope.look_backs.map(each => each.name), model.formulas)
   model
 }
 

@@ -12,35 +12,37 @@ from typing import NamedTuple
 from stet import Averages, Comparison, Effect, Effects, Flaw, Operator, Outcome, Step, Undefined
 
 
-class UndefinedMixture(Exception):
-    """Holds the Undefined that describes it."""
-
-
 class Trouble(NamedTuple):
-    """An undefined value, which says where it began."""
+    """An undefined value, which says where it began.
+
+    It's returned and stored like any value, and never raised, since one from an earlier year
+    matters only if something reads it.
+    """
 
     formula: str
     year: int
     flaw: Flaw
 
 
-def divide(dividend, divisor):
-    return dividend / divisor if divisor else Flaw.division_by_zero
-
-
-def power(base, exponent):
-    # Fraction would answer with a float, which isn't exact.
-    if exponent.denominator != 1:
-        return Flaw.fractional_power
-    return Flaw.division_by_zero if base == 0 and exponent < 0 else base**exponent
+def flaw_in(operation, left, right):
+    """Returns why one of the OPERATORS is undefined for these operands, or None if it isn't."""
+    if operation is operator.truediv and not right:
+        return Flaw.division_by_zero
+    if operation is operator.pow:
+        # Fraction would answer with a float, which isn't exact.
+        if right.denominator != 1:
+            return Flaw.fractional_power
+        if not left and right < 0:
+            return Flaw.division_by_zero
+    return None
 
 
 OPERATORS = {
     Operator.add: operator.add,
     Operator.subtract: operator.sub,
     Operator.multiply: operator.mul,
-    Operator.divide: divide,
-    Operator.power: power,
+    Operator.divide: operator.truediv,
+    Operator.power: operator.pow,
     Operator.least: min,
     Operator.greatest: max,
 }
@@ -77,9 +79,14 @@ def earlier_values(at, cause):
 
 
 class Year:
-    """One year's assumptions, for one mixture at a time."""
+    """One year's assumptions and formulas, worked out for one mixture at a time.
 
-    def __init__(self, year, values_of, revised, unchanged):
+    All the mixtures share `values`, to save copying the unchanged assumptions for each. What a
+    formula leaves there is never read in the next mixture, since a formula uses only those above it.
+    """
+
+    def __init__(self, year, formulas, values_of, revised, unchanged):
+        self.formulas = formulas
         self.values = {"year": Fraction(year)}
         for cause in unchanged:
             old, _ = values_of(cause)
@@ -92,10 +99,25 @@ class Year:
             if old != new:
                 self.revisions[1 << index] = old, new
 
-    def mix(self, mixture):
-        """Returns the values by name. The next call overwrites them."""
+    def _mix(self, mixture):
         for bit, (old, new) in self.revisions.items():
             self.values.update(new if mixture & bit else old)
+
+    def forecast(self, mixture, year_before):
+        """Returns the forecast, or the Trouble of the first formula that's undefined."""
+        self._mix(mixture)
+        for formula in self.formulas:
+            result = evaluate(formula, self.values, year_before)
+            if type(result) is Trouble:
+                return result
+            self.values[formula.name] = result
+        return self.values["forecast"]
+
+    def carry(self, mixture, year_before):
+        """Returns the values for the next year to read. They last only until the next call."""
+        self._mix(mixture)
+        for formula in self.formulas:
+            self.values[formula.name] = evaluate(formula, self.values, year_before)
         return self.values
 
 
@@ -109,11 +131,12 @@ def evaluate(formula, values, year_before):
                 if type(value) is Trouble:
                     return value
                 stack.append(value)
-            case Step.apply(operation):
-                result = OPERATORS[operation](*stack[-2:])
-                if type(result) is Flaw:
-                    return Trouble(formula.name, int(values["year"]), result)
-                stack[-2:] = [result]
+            case Step.apply(kind):
+                operation, right, left = OPERATORS[kind], stack.pop(), stack.pop()
+                flaw = flaw_in(operation, left, right)
+                if flaw is not None:
+                    return Trouble(formula.name, int(values["year"]), flaw)
+                stack.append(operation(left, right))
             case Step.number(number):
                 stack.append(exact(number))
             case Step.skip(count):
@@ -122,12 +145,16 @@ def evaluate(formula, values, year_before):
                 right, left = stack.pop(), stack.pop()
                 if not COMPARISONS[comparison](left, right):
                     at += count
-            case Step.previous(name, count) if year_before is not None:
-                value = year_before[name]
-                if type(value) is Trouble:
-                    return value
-                stack.append(value)
-                at += count
+            case Step.previous(name, count):
+                # The next steps work out FIRST. The first year goes on to them, and others skip them.
+                if year_before is not None:
+                    value = year_before[name]
+                    if type(value) is Trouble:
+                        return value
+                    stack.append(value)
+                    at += count
+            case step:
+                raise ValueError(f"unknown step: {step}")
         at += 1
     [result] = stack
     return result
@@ -147,7 +174,7 @@ def new_causes(mixture, revised):
 def replay(past, revised, unchanged):
     """Returns a function from a mixture to its values in the last of the earlier years."""
     years = [
-        Year(year, functools.partial(earlier_values, at), revised, unchanged)
+        Year(year, past.formulas, functools.partial(earlier_values, at), revised, unchanged)
         for at, year in enumerate(past.years)
     ]
     if not years:
@@ -157,32 +184,32 @@ def replay(past, revised, unchanged):
     def work_out(mixture):
         year_before = None
         for year in years:
-            values = year.mix(mixture)
-            for formula in past.formulas:
-                # A Trouble is kept like any value, since it matters only if it's read.
-                values[formula.name] = evaluate(formula, values, year_before)
-            year_before = values
-        return dict(year_before)
+            year_before = year.carry(mixture, year_before)
+        return dict(year_before)  # The cache needs a copy, which the next mixture won't overwrite.
 
     # Mixtures that differ only in causes with no earlier revision have the same past.
-    revised_earlier = sum({bit for year in years for bit in year.revisions})
+    revised_earlier = 0
+    for year in years:
+        for bit in year.revisions:
+            revised_earlier |= bit
     return lambda mixture: work_out(mixture & revised_earlier)
 
 
 def forecast_each_mixture(formulas, year, past, revised, unchanged):
-    """Returns the forecasts by mixture, simplest first, or raises UndefinedMixture."""
-    this_year = Year(year, this_years_values, revised, unchanged)
+    """Yields each mixture, simplest first, with its forecast or its Trouble."""
+    this_year = Year(year, formulas, this_years_values, revised, unchanged)
     year_before_in = replay(past, revised, unchanged)
-    forecasts = {}
     for mixture in simplest_first(len(revised)):
-        values, year_before = this_year.mix(mixture), year_before_in(mixture)
-        for formula in formulas:
-            result = evaluate(formula, values, year_before)
-            if type(result) is Trouble:
-                raise UndefinedMixture(Undefined(new_causes(mixture, revised), *result))
-            values[formula.name] = result
-        forecasts[mixture] = values["forecast"]
-    return forecasts
+        yield mixture, this_year.forecast(mixture, year_before_in(mixture))
+
+
+def undefined_in(mixture, trouble, revised):
+    return Undefined(
+        new_causes=new_causes(mixture, revised),
+        formula=trouble.formula,
+        year=trouble.year,
+        flaw=trouble.flaw,
+    )
 
 
 def effects_of(index, forecasts):
@@ -238,10 +265,11 @@ def over_one_denominator(old, new, by_cause):
 
 
 def average(formulas, year, past, revised, unchanged):
-    try:
-        forecasts = forecast_each_mixture(formulas, year, past, revised, unchanged)
-    except UndefinedMixture as error:
-        return Outcome.undefined(*error.args)
+    forecasts = {}
+    for mixture, forecast in forecast_each_mixture(formulas, year, past, revised, unchanged):
+        if type(forecast) is Trouble:
+            return Outcome.undefined(undefined_in(mixture, forecast, revised))
+        forecasts[mixture] = forecast
 
     by_cause = {
         cause.name: summarize(effects_of(index, forecasts), revised)
